@@ -1,0 +1,108 @@
+// Undirected graphs, whose nodes are the numbers from 0 up to their count.
+
+pub type Graph { adjacent: List<List<Int>> }
+  claim every row in @adjacent { is_rising(row) }
+  claim every node, row in @adjacent {
+    every other in row {
+      0 <= other < @adjacent.size and other != node and @adjacent[other].has(node)
+    }
+  }
+
+pub type BadEdge = unknown_node(Int, Int) | self_loop(Int)
+
+BadEdge is Shown {
+  fn text(self) -> Text {
+    match self {
+      :unknown_node(a, b) => "the edge ({a}, {b}) has an end that isn't a node of the graph"
+      :self_loop(node) => "an edge joins node {node} to itself"
+    }
+  }
+}
+
+// An edge may be given in either direction, and more than once.
+pub fn Graph.new(node_count: Size, edges: [(Int, Int)]) -> Graph fails BadEdge {
+  claim succeeds == every (a, b) in edges { 0 <= a < node_count and 0 <= b < node_count and a != b }
+  claim if succeeds { result.node_count() == node_count }
+  claim if succeeds {
+    every a: Int, b: Int {
+      result.joins(a, b) == (edges.has((a, b)) or edges.has((b, a)))
+    }
+  }
+
+  var adjacent = List.filled(node_count, List<Int>())
+  for done, (a, b) in edges {
+    invariant adjacent.size == node_count
+    invariant every (x, y) in edges[..done] {
+      0 <= x < node_count and 0 <= y < node_count and x != y
+    }
+
+    invariant every (x, y) in edges[..done] { adjacent[x].has(y) and adjacent[y].has(x) }
+    invariant every x, row in adjacent {
+      every y in row { edges[..done].has((x, y)) or edges[..done].has((y, x)) }
+    }
+
+    if not (0 <= a < node_count and 0 <= b < node_count) { fail :unknown_node(a, b) }
+
+    // No coloring could tell such a node from its neighbor, which is itself.
+    if a == b { fail :self_loop(a) }
+    adjacent[a].push(b)
+    adjacent[b].push(a)
+  }
+
+  spec given = adjacent
+  for node in 0..node_count {
+    invariant adjacent.size == node_count
+    invariant every x in 0..node { is_rising(adjacent[x]) }
+    invariant every x in 0..node_count { has_same_nodes(adjacent[x], given[x]) }
+
+    sort_uniquely(edit adjacent[node])
+  }
+
+  Graph { adjacent }
+}
+
+fn sort_uniquely(edit nodes: List<Int>) {
+  claim is_rising(nodes) and has_same_nodes(nodes, old nodes)
+
+  nodes.sort()
+  nodes.dedup()
+}
+
+pub fn Graph.node_count(self) -> Size { @adjacent.size }
+
+// Returns a node's neighbors in rising order.
+pub fn Graph.neighbors(self, node: Int) -> [Int] {
+  require 0 <= node < @node_count()
+  claim is_rising(result)
+  claim every other: Int { result.has(other) == @joins(node, other) }
+
+  @adjacent[node]
+}
+
+// A number that isn't a node has no edges.
+pub fn Graph.has_edge(self, a: Int, b: Int) -> Bool {
+  claim result == @joins(a, b)
+
+  row = @adjacent.get(a) else return false
+  row.get(row.partition_point(other => other < b)) == b
+}
+
+// The claims are written in terms of these definitions.
+
+pub spec fn Graph.has_node(self, node: Int) -> Bool { 0 <= node < @adjacent.size }
+
+pub spec fn Graph.joins(self, a: Int, b: Int) -> Bool {
+  claim if result { @has_node(a) and @has_node(b) and a != b }
+
+  @has_node(a) and @adjacent[a].has(b)
+}
+
+pub spec fn is_rising(nodes: [Int]) -> Bool {
+  every j in 0..nodes.size {
+    every i in 0..j { nodes[i] < nodes[j] }
+  }
+}
+
+spec fn has_same_nodes(these: [Int], those: [Int]) -> Bool {
+  (every node in these { those.has(node) }) and every node in those { these.has(node) }
+}

@@ -1,0 +1,22 @@
+import chordal { Graph }
+
+test "edges have no direction, and repeats count once" {
+  graph = Graph(4, [(2, 0), (0, 1), (1, 0), (0, 2)])
+  expect graph.node_count() == 4
+  expect graph.neighbors(0) == [1, 2] and graph.neighbors(2) == [0]
+  expect graph.neighbors(3).is_empty()
+  expect graph.has_edge(0, 2) and graph.has_edge(2, 0) and not graph.has_edge(1, 2)
+}
+
+test "a number that isn't a node has no edges" {
+  graph = Graph(2, [(0, 1)])
+  stranger = each(-1, 2, Int.min_value(), Int.max_value())
+  expect not graph.has_edge(0, stranger) and not graph.has_edge(stranger, 0)
+}
+
+test "a bad edge is refused by name" {
+  expect Graph(3, [(0, 1), (1, 3)]) fails :unknown_node(1, 3)
+  expect Graph(3, [(-1, 1)]) fails :unknown_node(-1, 1)
+  expect Graph(0, [(0, 0)]) fails :unknown_node(0, 0)
+  expect Graph(3, [(2, 2)]) fails :self_loop(2)
+}
