@@ -1,5 +1,7 @@
 // Undirected graphs, whose nodes are the numbers from 0 up to their count.
 
+part definitions
+
 pub type Graph { adjacent: List<List<Int>> }
   claim every row in @adjacent { is_rising(row) }
   claim every node, row in @adjacent {
@@ -87,7 +89,7 @@ pub fn Graph.has_edge(self, a: Int, b: Int) -> Bool {
   row.get(row.partition_point(other => other < b)) == b
 }
 
-// The claims are written in terms of these definitions.
+// The claims are written in terms of these, and of those in definitions.stet.
 
 pub spec fn Graph.has_node(self, node: Int) -> Bool { 0 <= node < @adjacent.size }
 

@@ -1,0 +1,18 @@
+// The terms of graph theory that the package's claims use. They're never compiled.
+
+part of graphs
+
+// A hole is a loop of at least four different nodes with no edge across it, so two of its nodes are
+// joined just when they're next to each other.
+pub spec fn Graph.is_hole(self, nodes: [Int]) -> Bool {
+  nodes.size >= 4 and every j in 0..nodes.size {
+    every i in 0..j {
+      nodes[i] != nodes[j]
+        and @joins(nodes[i], nodes[j]) == (j == i + 1 or (i == 0 and j == nodes.size - 1))
+    }
+  }
+}
+
+pub spec fn Graph.is_chordal(self) -> Bool {
+  every nodes: List<Int> { not @is_hole(nodes) }
+}
