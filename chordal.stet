@@ -3,7 +3,35 @@
 
 pub module
 
+part src/structure
+
 import ./src/graphs
+import ./src/holes { Corner }
+import ./src/lex_bfs { Order }
 
 pub type Graph = graphs.Graph
 pub type BadEdge = graphs.BadEdge
+
+// A hole is a loop of at least four nodes with no edge across it. Its nodes are listed in order
+// around it, and the last is joined to the first.
+pub type Verdict = chordal(Structure) | hole(List<Int>)
+
+// Tests whether a graph is chordal. That takes time linear in its size, times a binary search.
+pub fn recognize(take graph: Graph) -> Verdict {
+  claim match result {
+    :chordal(structure) => identical(structure.graph, graph) and graph.is_chordal()
+    :hole(nodes) => graph.is_hole(nodes)
+  }
+
+  order = lex_bfs.search(graph)
+  forest = Forest(graph, order)
+  if find_open_corner(graph, order, forest) is some(corner) {
+    // This needs the search's order. Among the nodes that it has visited, any two unjoined
+    // neighbors of the last are linked by a path that avoids that node's other neighbors.
+    return :hole(holes.through(graph, corner) else panic("the first open corner is on a hole"))
+  }
+
+  structure = Structure { graph, order, forest }
+  proof has_no_hole(structure)
+  :chordal(structure)
+}

@@ -16,3 +16,9 @@ pub spec fn Graph.is_hole(self, nodes: [Int]) -> Bool {
 pub spec fn Graph.is_chordal(self) -> Bool {
   every nodes: List<Int> { not @is_hole(nodes) }
 }
+
+// Different nodes, of which every two are joined.
+pub spec fn Graph.is_clique(self, nodes: [Int]) -> Bool {
+  (every node in nodes { @has_node(node) })
+    and every i in 0..nodes.size, j in 0..nodes.size { i == j or @joins(nodes[i], nodes[j]) }
+}

@@ -13,6 +13,11 @@ pub type Order { pub readonly nodes: List<Int>, pub readonly ranks: List<Int> }
   claim every rank, node in @nodes { 0 <= node < @ranks.size and @ranks[node] == rank }
   claim every node, rank in @ranks { 0 <= rank < @nodes.size and @nodes[rank] == node }
 
+// For claims, which can then ask about any number.
+pub spec fn Order.rank(self, node: Int) -> Int {
+  if 0 <= node < @ranks.size { @ranks[node] } else { -1 }
+}
+
 fn Order.new(node_count: Size) -> Order {
   claim result.nodes.size == node_count
 

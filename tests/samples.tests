@@ -1,6 +1,6 @@
 // Graphs for the tests to try.
 
-import chordal { Graph }
+import chordal { Graph, Structure, recognize }
 import random
 
 // Returns each pair of nodes once, in rising order, with its lower node first.
@@ -36,4 +36,33 @@ pub fn graph_of(node_count: Size, edges: [(Int, Int)]) -> Graph {
 pub fn random_graph(edit rng: random.Rng, node_count: Size) -> Graph {
   percent = rng.below(101)
   graph_of(node_count, pairs(node_count).filter(_ => rng.below(100) < percent))
+}
+
+pub fn edges_of(graph: Graph) -> List<(Int, Int)> {
+  pairs(graph.node_count()).filter(((a, b)) => graph.has_edge(a, b))
+}
+
+// Each node is a random connected part of a random tree, and two are joined if their parts meet.
+// Every chordal graph can be made that way, and no other can.
+pub fn random_chordal_graph(edit rng: random.Rng, node_count: Size) -> Graph {
+  tree_size = 1 + rng.below(node_count + 1)
+  reach = 1 + rng.below(tree_size)
+  parents = List.filled_by(tree_size, at => max(0, at - 1 - rng.below(reach)))
+  percent = rng.below(90)
+  parts = List.filled_by(node_count, _ => {
+    top = rng.below(tree_size)
+    var part = Set.of([top])
+    for at in top + 1..tree_size {
+      if part.has(parents[at]) and rng.below(100) < percent { part.add(at) }
+    }
+
+    part
+  })
+
+  graph_of(node_count, pairs(node_count).filter(((a, b)) => parts[a].has_any(parts[b])))
+}
+
+pub fn structure_of(graph: Graph) -> Structure {
+  :chordal(structure) = recognize(graph) else panic("a sample isn't chordal")
+  structure
 }

@@ -1,0 +1,137 @@
+// What the package knows about a chordal graph, and the check that it has to pass.
+
+part of chordal
+
+// A chordal graph, with an order of its nodes in which each node's earlier neighbors form a clique.
+// Only `recognize` makes one.
+pub type Structure { pub readonly graph: Graph, order: Order, forest: Forest }
+  claim @forest.describes(@graph, @order)
+  claim every row in @forest.earlier { @graph.is_clique(row) }
+
+// For each node, its neighbors that come earlier in the order, and the latest of those, which is
+// its parent. The parents form what's known as the elimination forest.
+type Forest { earlier: List<List<Int>>, parents: List<Int?> }
+
+fn Forest.new(graph: Graph, order: Order) -> Forest {
+  require order.nodes.size == graph.node_count()
+  claim result.describes(graph, order)
+
+  earlier = List.filled_by(graph.node_count(), node => earlier_neighbors(graph, order, node))
+  Forest { earlier, parents: earlier.map(row => latest(order, row)) }
+}
+
+fn earlier_neighbors(graph: Graph, order: Order, node: Int) -> List<Int> {
+  require 0 <= node < graph.node_count() == order.nodes.size
+  claim are_earlier_neighbors(graph, order, node, result)
+
+  graph.neighbors(node).filter(other => order.ranks[other] < order.ranks[node])
+}
+
+fn latest(order: Order, nodes: [Int]) -> Int? {
+  proved require every node in nodes { 0 <= node < order.ranks.size }
+  claim is_latest(order, nodes, result)
+
+  nodes.max_by(node => order.ranks[node])
+}
+
+// Returns the first node whose earlier neighbors aren't a clique, with two of them that aren't
+// joined. It's enough to test them against the parent, whose own are a clique already.
+fn find_open_corner(graph: Graph, order: Order, forest: Forest) -> Corner? {
+  proved require forest.describes(graph, order)
+  claim if result is none {
+    every row in forest.earlier { graph.is_clique(row) }
+  }
+
+  for rank, node in order.nodes {
+    invariant every done in 0..rank { graph.is_clique(forest.earlier[order.nodes[done]]) }
+
+    parent = forest.parents[node] else continue
+    for other in forest.earlier[node] {
+      if other != parent and not graph.has_edge(parent, other) {
+        return Corner { node, left: parent, right: other }
+      }
+    }
+
+    prove every other in forest.earlier[node] {
+      other == parent or forest.earlier[parent].has(other)
+    }
+
+    prove graph.is_clique(forest.earlier[parent])
+  }
+
+  none
+}
+
+// Returns a perfect elimination order: each node's neighbors that come after it form a clique.
+// Eliminating the variables of a sparse symmetric system in this order fills in no new entries.
+pub fn Structure.elimination_order(self) -> List<Int> {
+  claim result.size == @graph.node_count()
+  claim every node in 0..@graph.node_count() { result.has(node) }
+  claim every i in 0..result.size, j in i + 1..result.size, k in j + 1..result.size {
+    if @graph.joins(result[i], result[j]) and @graph.joins(result[i], result[k]) {
+      @graph.joins(result[j], result[k])
+    }
+  }
+
+  @order.nodes.reversed()
+}
+
+spec fn Forest.describes(self, graph: Graph, order: Order) -> Bool {
+  size = graph.node_count()
+  order.nodes.size == size
+    and @earlier.size == size
+    and @parents.size == size
+    and (every node in 0..size { are_earlier_neighbors(graph, order, node, @earlier[node]) })
+    and every node in 0..size { is_latest(order, @earlier[node], @parents[node]) }
+}
+
+spec fn are_earlier_neighbors(graph: Graph, order: Order, node: Int, nodes: [Int]) -> Bool {
+  graphs.is_rising(nodes)
+    and (every other in nodes {
+      graph.joins(node, other) and order.rank(other) < order.rank(node)
+    })
+    and every other: Int {
+      if graph.joins(node, other) and order.rank(other) < order.rank(node) { nodes.has(other) }
+    }
+}
+
+spec fn is_latest(order: Order, nodes: [Int], found: Int?) -> Bool {
+  match found {
+    some(last) => nodes.has(last) and every node in nodes { order.rank(node) <= order.rank(last) }
+    none => nodes.size == 0
+  }
+}
+
+proof fn has_no_hole(structure: Structure) {
+  claim structure.graph.is_chordal()
+
+  prove every nodes: List<Int> { not structure.graph.is_hole(nodes) } by {
+    is_no_hole(structure, nodes)
+  }
+}
+
+// The latest node of a loop has both of its neighbors on the loop before it, so they're joined.
+proof fn is_no_hole(structure: Structure, nodes: [Int]) {
+  claim not structure.graph.is_hole(nodes)
+
+  if structure.graph.is_hole(nodes) {
+    at = latest_place(structure.order, nodes)
+    before = nodes[if at == 0 { nodes.size - 1 } else { at - 1 }]
+    after = nodes[if at == nodes.size - 1 { 0 } else { at + 1 }]
+    prove structure.graph.joins(nodes[at], before) and structure.graph.joins(nodes[at], after)
+    prove structure.forest.earlier[nodes[at]].has(before)
+    prove structure.forest.earlier[nodes[at]].has(after)
+    prove before != after and structure.graph.joins(before, after)
+  }
+}
+
+spec fn latest_place(order: Order, nodes: [Int]) -> Int {
+  require nodes.size > 0
+  claim 0 <= result < nodes.size
+  claim every node in nodes { order.rank(node) <= order.rank(nodes[result]) }
+
+  last = nodes.size - 1
+  if last == 0 { return 0 }
+  best = latest_place(order, nodes[..last])
+  if order.rank(nodes[best]) < order.rank(nodes[last]) { last } else { best }
+}

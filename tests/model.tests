@@ -1,0 +1,37 @@
+// Slow and obvious answers, written from the definitions. They read a graph's edges, and use
+// nothing else of the package.
+
+import chordal { Graph }
+
+pub fn all_nodes(graph: Graph) -> List<Int> { List.filled_by(graph.node_count(), node => node) }
+
+// Returns every set of the graph's nodes, each in rising order.
+pub fn subsets(graph: Graph) -> List<List<Int>> {
+  nodes = all_nodes(graph)
+  List.filled_by(1 << nodes.size, chosen => nodes.filter(node => ((chosen >> node) & 1) == 1))
+}
+
+pub fn is_clique(graph: Graph, nodes: [Int]) -> Bool {
+  nodes.all(a => nodes.all(b => a == b or graph.has_edge(a, b)))
+}
+
+pub fn is_hole(graph: Graph, nodes: [Int]) -> Bool {
+  if nodes.size < 4 or Set.of(nodes).size != nodes.size { return false }
+  for i, node in nodes {
+    if not graph.has_edge(node, nodes[(i + 1) % nodes.size]) { return false }
+    if nodes.count(other => graph.has_edge(node, other)) != 2 { return false }
+  }
+
+  true
+}
+
+// Whether some of the nodes each have exactly two neighbors among them, and are in no triangle
+// there. Such nodes form one or more holes.
+pub fn has_hole(graph: Graph) -> Bool {
+  subsets(graph).any(
+    nodes => not nodes.is_empty() and nodes.all(node => {
+      beside = nodes.filter(other => graph.has_edge(node, other))
+      beside.size == 2 and not graph.has_edge(beside[0], beside[1])
+    })
+  )
+}
