@@ -3,9 +3,9 @@
 
 pub module
 
-part src/structure
+part src/structure, src/cliques
 
-import ./src/graphs
+import ./src/graphs { is_rising, is_subset }
 import ./src/holes { Corner }
 import ./src/lex_bfs { Order }
 

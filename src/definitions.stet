@@ -22,3 +22,15 @@ pub spec fn Graph.is_clique(self, nodes: [Int]) -> Bool {
   (every node in nodes { @has_node(node) })
     and every i in 0..nodes.size, j in 0..nodes.size { i == j or @joins(nodes[i], nodes[j]) }
 }
+
+pub spec fn Graph.is_maximal_clique(self, nodes: [Int]) -> Bool {
+  @is_clique(nodes) and every other in 0..@node_count() { not @joins_all(other, nodes) }
+}
+
+pub spec fn Graph.joins_all(self, node: Int, others: [Int]) -> Bool {
+  every other in others { @joins(node, other) }
+}
+
+pub spec fn is_subset(these: [Int], those: [Int]) -> Bool {
+  every node in these { those.has(node) }
+}

@@ -72,6 +72,12 @@ fn sort_uniquely(edit nodes: List<Int>) {
 
 pub fn Graph.node_count(self) -> Size { @adjacent.size }
 
+pub fn Graph.nodes(self) -> List<Int> {
+  claim result.size == @node_count() and every at, node in result { node == at }
+
+  List.filled_by(@node_count(), node => node)
+}
+
 // Returns a node's neighbors in rising order.
 pub fn Graph.neighbors(self, node: Int) -> [Int] {
   require 0 <= node < @node_count()
@@ -106,5 +112,5 @@ pub spec fn is_rising(nodes: [Int]) -> Bool {
 }
 
 spec fn has_same_nodes(these: [Int], those: [Int]) -> Bool {
-  (every node in these { those.has(node) }) and every node in those { these.has(node) }
+  is_subset(these, those) and is_subset(those, these)
 }

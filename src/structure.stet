@@ -86,7 +86,7 @@ spec fn Forest.describes(self, graph: Graph, order: Order) -> Bool {
 }
 
 spec fn are_earlier_neighbors(graph: Graph, order: Order, node: Int, nodes: [Int]) -> Bool {
-  graphs.is_rising(nodes)
+  is_rising(nodes)
     and (every other in nodes {
       graph.joins(node, other) and order.rank(other) < order.rank(node)
     })

@@ -35,3 +35,16 @@ pub fn has_hole(graph: Graph) -> Bool {
     })
   )
 }
+
+pub fn is_maximal_clique(graph: Graph, nodes: [Int]) -> Bool {
+  is_clique(graph, nodes)
+    and not all_nodes(graph).any(other => nodes.all(node => graph.has_edge(other, node)))
+}
+
+pub fn maximal_cliques(graph: Graph) -> List<List<Int>> {
+  subsets(graph).filter(nodes => not nodes.is_empty() and is_maximal_clique(graph, nodes))
+}
+
+pub fn clique_number(graph: Graph) -> Int {
+  maximal_cliques(graph).map(clique => clique.size).max() else 0
+}

@@ -66,3 +66,9 @@ pub fn structure_of(graph: Graph) -> Structure {
   :chordal(structure) = recognize(graph) else panic("a sample isn't chordal")
   structure
 }
+
+pub fn each_small_structure<E>(max_nodes: Size, visit: fn(Structure) fails E) fails E {
+  each_small_graph(max_nodes, graph => {
+    if recognize(graph) is :chordal(structure) { visit(structure) }
+  })
+}
