@@ -3,7 +3,7 @@
 
 pub module
 
-part src/structure, src/cliques
+part src/structure, src/cliques, src/coloring
 
 import ./src/graphs { is_rising, is_subset }
 import ./src/holes { Corner }

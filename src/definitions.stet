@@ -34,3 +34,13 @@ pub spec fn Graph.joins_all(self, node: Int, others: [Int]) -> Bool {
 pub spec fn is_subset(these: [Int], those: [Int]) -> Bool {
   every node in these { those.has(node) }
 }
+
+// Each node has one of the colors in `0..color_count`, and no edge joins two of the same color.
+pub spec fn Graph.is_coloring(self, colors: [Int], color_count: Int) -> Bool {
+  color_count >= 0
+    and colors.size == @node_count()
+    and (every color in colors { 0 <= color < color_count })
+    and every a in 0..colors.size, b in 0..colors.size {
+      if @joins(a, b) { colors[a] != colors[b] }
+    }
+}
