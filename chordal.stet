@@ -3,7 +3,8 @@
 
 pub module
 
-part src/structure, src/cliques, src/coloring
+part src/structure, src/cliques, src/coloring, src/independent_sets
+part src/lemmas/independent_sets
 
 import ./src/graphs { is_rising, is_subset }
 import ./src/holes { Corner }

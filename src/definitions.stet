@@ -44,3 +44,10 @@ pub spec fn Graph.is_coloring(self, colors: [Int], color_count: Int) -> Bool {
       if @joins(a, b) { colors[a] != colors[b] }
     }
 }
+
+// Different nodes, of which no two are joined.
+pub spec fn Graph.is_independent(self, nodes: [Int]) -> Bool {
+  (every node in nodes { @has_node(node) }) and every j in 0..nodes.size, i in 0..j {
+    nodes[i] != nodes[j] and not @joins(nodes[i], nodes[j])
+  }
+}

@@ -48,3 +48,14 @@ pub fn maximal_cliques(graph: Graph) -> List<List<Int>> {
 pub fn clique_number(graph: Graph) -> Int {
   maximal_cliques(graph).map(clique => clique.size).max() else 0
 }
+
+pub fn is_independent(graph: Graph, nodes: [Int]) -> Bool {
+  Set.of(nodes).size == nodes.size and nodes.all(a => nodes.all(b => not graph.has_edge(a, b)))
+}
+
+pub fn weight_of(nodes: [Int], weights: [Int]) -> i128 { nodes.sum(node => i128(weights[node])) }
+
+pub fn heaviest_weight(graph: Graph, weights: [Int]) -> i128 {
+  independent = subsets(graph).filter(nodes => is_independent(graph, nodes))
+  independent.map(nodes => weight_of(nodes, weights)).max() else panic("the empty set is one")
+}
