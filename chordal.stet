@@ -3,7 +3,7 @@
 
 pub module
 
-part src/structure, src/cliques, src/coloring, src/independent_sets
+part src/structure, src/ancestors, src/cliques, src/coloring, src/independent_sets
 part src/lemmas/independent_sets
 
 import ./src/graphs { is_rising, is_subset }
@@ -32,7 +32,7 @@ pub fn recognize(take graph: Graph) -> Verdict {
     return :hole(holes.through(graph, corner) else panic("the first open corner is on a hole"))
   }
 
-  structure = Structure { graph, order, forest }
+  structure = Structure { jumps: forest.jumps(graph, order), graph, order, forest }
   proof has_no_hole(structure)
   :chordal(structure)
 }

@@ -4,9 +4,11 @@ part of chordal
 
 // A chordal graph, with an order of its nodes in which each node's earlier neighbors form a clique.
 // Only `recognize` makes one.
-pub type Structure { pub readonly graph: Graph, order: Order, forest: Forest }
+pub type Structure { pub readonly graph: Graph, order: Order, forest: Forest, jumps: List<Int> }
   claim @forest.describes(@graph, @order)
   claim every row in @forest.earlier { @graph.is_clique(row) }
+  claim @jumps.size == @graph.node_count()
+  claim every node, jump in @jumps { @forest.can_jump(@order, node, jump) }
 
 // For each node, its neighbors that come earlier in the order, and the latest of those, which is
 // its parent. The parents form what's known as the elimination forest.
