@@ -4,7 +4,8 @@
 pub module
 
 part src/structure, src/ancestors, src/cliques, src/coloring, src/independent_sets
-part src/lemmas/independent_sets
+part src/safe_edges
+part src/lemmas/independent_sets, src/lemmas/safe_edges
 
 import ./src/graphs { is_rising, is_subset }
 import ./src/holes { Corner }

@@ -51,3 +51,10 @@ pub spec fn Graph.is_independent(self, nodes: [Int]) -> Bool {
     nodes[i] != nodes[j] and not @joins(nodes[i], nodes[j])
   }
 }
+
+// This graph is the smaller one with an edge between `a` and `b`, and is otherwise the same.
+pub spec fn Graph.adds_edge(self, smaller: Graph, a: Int, b: Int) -> Bool {
+  @node_count() == smaller.node_count() and @joins(a, b) and every x: Int, y: Int {
+    @joins(x, y) == (smaller.joins(x, y) or (x == a and y == b) or (x == b and y == a))
+  }
+}

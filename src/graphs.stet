@@ -43,10 +43,7 @@ pub fn Graph.new(node_count: Size, edges: [(Int, Int)]) -> Graph fails BadEdge {
       every y in row { edges[..done].has((x, y)) or edges[..done].has((y, x)) }
     }
 
-    if not (0 <= a < node_count and 0 <= b < node_count) { fail :unknown_node(a, b) }
-
-    // No coloring could tell such a node from its neighbor, which is itself.
-    if a == b { fail :self_loop(a) }
+    check_edge(node_count, a, b)
     adjacent[a].push(b)
     adjacent[b].push(a)
   }
@@ -61,6 +58,32 @@ pub fn Graph.new(node_count: Size, edges: [(Int, Int)]) -> Graph fails BadEdge {
   }
 
   Graph { adjacent }
+}
+
+// Returns this graph with an edge added, unless it has that edge already.
+pub fn Graph.with_edge(self, a: Int, b: Int) -> Graph fails BadEdge {
+  claim succeeds == (@has_node(a) and @has_node(b) and a != b)
+  claim if succeeds { result.adds_edge(self, a, b) }
+
+  check_edge(@node_count(), a, b)
+  var adjacent = @adjacent
+  add_uniquely(edit adjacent[a], b)
+  add_uniquely(edit adjacent[b], a)
+  Graph { adjacent }
+}
+
+fn check_edge(node_count: Size, a: Int, b: Int) fails BadEdge {
+  if not (0 <= a < node_count and 0 <= b < node_count) { fail :unknown_node(a, b) }
+
+  // A node that's its own neighbor could have no color at all.
+  if a == b { fail :self_loop(a) }
+}
+
+fn add_uniquely(edit nodes: List<Int>, node: Int) {
+  claim is_rising(nodes) and has_same_nodes(nodes, old nodes + [node])
+
+  nodes.push(node)
+  sort_uniquely(edit nodes)
 }
 
 fn sort_uniquely(edit nodes: List<Int>) {

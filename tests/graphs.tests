@@ -20,3 +20,12 @@ test "a bad edge is refused by name" {
   expect Graph(0, [(0, 0)]) fails :unknown_node(0, 0)
   expect Graph(3, [(2, 2)]) fails :self_loop(2)
 }
+
+test "adding an edge makes a new graph, and checks the edge" {
+  graph = Graph(3, [(1, 2)])
+  larger = graph.with_edge(1, 0).with_edge(0, 1)
+  expect larger.neighbors(1) == [0, 2] and larger.neighbors(0) == [1]
+  expect not graph.has_edge(0, 1)
+  expect graph.with_edge(0, 3) fails :unknown_node(0, 3)
+  expect graph.with_edge(1, 1) fails :self_loop(1)
+}
