@@ -5,7 +5,7 @@ pub module
 
 part src/structure, src/ancestors, src/cliques, src/coloring, src/independent_sets
 part src/safe_edges
-part src/lemmas/independent_sets, src/lemmas/safe_edges
+part src/lemmas/independent_sets, src/lemmas/safe_edges, src/lemmas/unsafe_edges
 
 import ./src/graphs { is_rising, is_subset }
 import ./src/holes { Corner }

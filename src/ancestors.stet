@@ -33,9 +33,7 @@ fn Forest.jumps(self, graph: Graph, order: Order) -> List<Int> {
 // Returns the highest node that can be reached by going up through ranks of `from` or more.
 fn Structure.climb(self, node: Int, from: Int) -> Int {
   require 0 <= node < @graph.node_count()
-  claim @graph.has_node(result) and @lies_under(node, result)
-  claim result == node or @order.rank(result) >= from
-  claim every other in @forest.earlier[result] { @order.rank(other) < from }
+  claim @climbs_to(node, from, result)
 
   var at = node
   loop {
@@ -59,6 +57,13 @@ fn Structure.is_under(self, node: Int, top: Int) -> Bool {
   reached = @climb(node, @order.ranks[top])
   proof ancestors_form_a_line(@forest, @order, node, reached, top)
   reached == top
+}
+
+spec fn Structure.climbs_to(self, node: Int, from: Int, top: Int) -> Bool {
+  @graph.has_node(top)
+    and @lies_under(node, top)
+    and (top == node or @order.rank(top) >= from)
+    and every other in @forest.earlier[top] { @order.rank(other) < from }
 }
 
 spec fn Structure.lies_under(self, node: Int, top: Int) -> Bool {

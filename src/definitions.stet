@@ -31,6 +31,10 @@ pub spec fn Graph.joins_all(self, node: Int, others: [Int]) -> Bool {
   every other in others { @joins(node, other) }
 }
 
+pub spec fn Graph.joins_both(self, node: Int, a: Int, b: Int) -> Bool {
+  @joins(node, a) and @joins(node, b)
+}
+
 pub spec fn is_subset(these: [Int], those: [Int]) -> Bool {
   every node in these { those.has(node) }
 }
