@@ -16,6 +16,10 @@ pub fn Structure.is_safe_edge(self, a: Int, b: Int) -> Bool {
     if larger.adds_edge(@graph, a, b) and not @graph.joins(a, b) { result == larger.is_chordal() }
   }
 
+  claim if result { @has_shield(a, b) }
+  claim never panics
+  claim terminates
+
   // A shield's parent would be the latest common neighbor, which leaves one to try for each end.
   from = @rank_after_common_neighbors(a, b)
   above_a = @climb(a, from)
@@ -29,6 +33,115 @@ pub fn Structure.is_safe_edge(self, a: Int, b: Int) -> Bool {
 
   is_safe
 }
+
+// Returns each node that this one could safely be joined to, in rising order.
+pub fn Structure.safe_partners(self, node: Int) -> List<Int> {
+  require 0 <= node < @graph.node_count()
+  claim is_rising(result)
+  claim every other: Int {
+    result.has(other) == (@graph.has_node(other) and @is_safe_edge(node, other))
+  }
+
+  @graph.nodes().filter(other => @is_safe_edge(node, other))
+}
+
+// Returns each edge that's safe on its own, in rising order and with its lower node first. There
+// may be one for nearly every pair of nodes, and `safe_partners` lists them a node at a time.
+pub fn Structure.safe_edges(self) -> List<(Int, Int)> {
+  claim every j in 0..result.size, i in 0..j { result[i] < result[j] }
+  claim every (a, b) in result { 0 <= a < b < @graph.node_count() and not @graph.joins(a, b) }
+  claim every a: Int, b: Int, larger: Graph {
+    if a < b and larger.adds_edge(@graph, a, b) and not @graph.joins(a, b) {
+      result.has((a, b)) == larger.is_chordal()
+    }
+  }
+
+  edges = @shielded_edges()
+  prove every (a, b) in edges { 0 <= a < b < @graph.node_count() and not @graph.joins(a, b) } by {
+    prove edges.has((a, b))
+    any_shield_will_do(self, a, b)
+  }
+
+  prove every a: Int, b: Int, larger: Graph {
+    if a < b and larger.adds_edge(@graph, a, b) and not @graph.joins(a, b) {
+      edges.has((a, b)) == larger.is_chordal()
+    }
+  } by {
+    prove @is_safe_edge(a, b) == larger.is_chordal()
+    if @has_shield(a, b) { any_shield_will_do(self, a, b) }
+  }
+
+  edges
+}
+
+fn Structure.shielded_edges(self) -> List<(Int, Int)> {
+  claim every j in 0..result.size, i in 0..j { result[i] < result[j] }
+  claim every a: Int, b: Int { result.has((a, b)) == (a < b and @has_shield(a, b)) }
+
+  var edges = List<(Int, Int)>()
+  for top in 0..@graph.node_count() {
+    invariant every (a, b) in edges { a < b and @has_shield(a, b) }
+    invariant every done in 0..top, a: Int, b: Int {
+      if @is_shield(done, a, b) { edges.has(lower_first(a, b)) }
+    }
+
+    edges.append(@edges_shielded_by(top))
+  }
+
+  // An edge may have a shield at each end.
+  edges.sort()
+  edges.dedup()
+  edges
+}
+
+fn Structure.edges_shielded_by(self, top: Int) -> List<(Int, Int)> {
+  require 0 <= top < @graph.node_count()
+  claim every (a, b) in result { a < b and (@is_shield(top, a, b) or @is_shield(top, b, a)) }
+  claim every a: Int, b: Int {
+    if @is_shield(top, a, b) { result.has(lower_first(a, b)) }
+  }
+
+  // Both ends are joined to every way out, and the parent is one of those.
+  ends: List<Int> = if @forest.parents[top] is some(parent) {
+    @graph.neighbors(parent)
+  } else {
+    @graph.nodes()
+  }
+
+  prove every node in 0..@graph.node_count() {
+    if @graph.joins_all(node, @forest.earlier[top]) { ends.has(node) }
+  }
+
+  outer_ends = ends.filter(node => @is_outer_end(top, node))
+  prove every a: Int, b: Int {
+    if @is_shield(top, a, b) { outer_ends.has(b) }
+  }
+
+  if outer_ends.is_empty() { return [] }
+  inner_ends = ends.filter(node => @is_inner_end(top, node))
+  prove every a: Int, b: Int {
+    if @is_shield(top, a, b) { inner_ends.has(a) }
+  }
+
+  prove every a in inner_ends, b in outer_ends { @is_shield(top, a, b) }
+  all_pairs(inner_ends, outer_ends)
+}
+
+fn all_pairs(these: [Int], those: [Int]) -> List<(Int, Int)> {
+  claim every a in these, b in those { result.has(lower_first(a, b)) }
+  claim every pair in result {
+    any a in these, b in those { pair == lower_first(a, b) }
+  }
+
+  var pairs = List<(Int, Int)>()
+  for a in these {
+    for b in those { pairs.push(lower_first(a, b)) }
+  }
+
+  pairs
+}
+
+fn lower_first(a: Int, b: Int) -> (Int, Int) { (min(a, b), max(a, b)) }
 
 // If two nodes aren't joined, each of their common neighbors comes before the later of them.
 fn Structure.rank_after_common_neighbors(self, a: Int, b: Int) -> Int {
@@ -77,7 +190,13 @@ fn Structure.is_outer_end(self, top: Int, node: Int) -> Bool {
   require 0 <= top < @graph.node_count(), 0 <= node < @graph.node_count()
   claim result == (not @lies_under(node, top) and @graph.joins_all(node, @forest.earlier[top]))
 
-  not @is_under(node, top) and @forest.earlier[top].all(way_out => @graph.has_edge(node, way_out))
+  // This rules out the ways out themselves, which would each fail the last test only slowly.
+  proof if @graph.joins(top, node) and not @lies_under(node, top) {
+    leaves_by_a_way_out(self, top, top, node)
+  }
+
+  if @graph.has_edge(top, node) or @is_under(node, top) { return false }
+  @forest.earlier[top].all(way_out => @graph.has_edge(node, way_out))
 }
 
 spec fn Structure.is_shield(self, top: Int, inside: Int, outside: Int) -> Bool {
@@ -88,6 +207,10 @@ spec fn Structure.is_shield(self, top: Int, inside: Int, outside: Int) -> Bool {
     and not @lies_under(outside, top)
     and @graph.joins_all(inside, @forest.earlier[top])
     and @graph.joins_all(outside, @forest.earlier[top])
+}
+
+spec fn Structure.has_shield(self, a: Int, b: Int) -> Bool {
+  any top in 0..@graph.node_count() { @is_shield(top, a, b) or @is_shield(top, b, a) }
 }
 
 // Whether `from` is one more than the latest common neighbor's rank, or is 0 and there's none.

@@ -17,6 +17,12 @@ fn expect_same_as_trial(structure: Structure) {
   all = pairs(structure.graph.node_count())
   expect all.filter(((a, b)) => structure.is_safe_edge(a, b)) == safe
   expect all.filter(((a, b)) => structure.is_safe_edge(b, a)) == safe
+  expect structure.safe_edges() == safe
+
+  nodes = structure.graph.nodes()
+  for a in nodes {
+    expect structure.safe_partners(a) == nodes.filter(b => safe.has((min(a, b), max(a, b))))
+  }
 }
 
 test "a path may be given a triangle but not a square, and may be joined to another part" {
@@ -24,6 +30,8 @@ test "a path may be given a triangle but not a square, and may be joined to anot
   expect structure.is_safe_edge(0, 2) and structure.is_safe_edge(3, 1)
   expect not structure.is_safe_edge(0, 3)
   expect structure.is_safe_edge(each(0..4), 4)
+  expect structure.safe_partners(0) == [2, 4]
+  expect structure.safe_edges() == [(0, 2), (0, 4), (1, 3), (1, 4), (2, 4), (3, 4)]
 }
 
 test "a common neighbor isn't enough, if there's a way around it" {

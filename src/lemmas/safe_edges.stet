@@ -2,6 +2,21 @@
 
 part of chordal
 
+proof fn any_shield_will_do(structure: Structure, a: Int, b: Int) {
+  require structure.has_shield(a, b)
+  claim not structure.graph.joins(a, b)
+  claim every larger: Graph {
+    if larger.adds_edge(structure.graph, a, b) { larger.is_chordal() }
+  }
+
+  tops = range_list(0, structure.graph.node_count())
+  if tops.find_where(top => structure.is_shield(top, a, b) or structure.is_shield(top, b, a))
+      is some(top) {
+    shielded_is_safe(structure, top, a, b)
+    shielded_is_safe(structure, top, b, a)
+  }
+}
+
 proof fn shielded_is_safe(structure: Structure, top: Int, inside: Int, outside: Int) {
   spec is_shielded = structure.is_shield(top, inside, outside)
   claim if is_shielded { not structure.graph.joins(inside, outside) }
