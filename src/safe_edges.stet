@@ -78,11 +78,12 @@ fn Structure.shielded_edges(self) -> List<(Int, Int)> {
   claim every j in 0..result.size, i in 0..j { result[i] < result[j] }
   claim every a: Int, b: Int { result.has((a, b)) == (a < b and @has_shield(a, b)) }
 
+  // Any order would do, but in the search's order a node's neighbors are still in the cache.
   var edges = List<(Int, Int)>()
-  for top in 0..@graph.node_count() {
+  for rank, top in @order.nodes {
     invariant every (a, b) in edges { a < b and @has_shield(a, b) }
-    invariant every done in 0..top, a: Int, b: Int {
-      if @is_shield(done, a, b) { edges.has(lower_first(a, b)) }
+    invariant every done in 0..@graph.node_count(), a: Int, b: Int {
+      if @order.rank(done) < rank and @is_shield(done, a, b) { edges.has(lower_first(a, b)) }
     }
 
     edges.append(@edges_shielded_by(top))
