@@ -1,0 +1,93 @@
+// Times the package on large graphs of the shapes that strain it, and checks its answers against
+// what each shape is known to have.
+
+import chordal { Graph, recognize }
+import random
+
+// Each node is joined to the `width` nodes before it, so a width of 1 makes a path.
+fn band(node_count: Size, width: Size) -> List<(Int, Int)> {
+  var edges = List<(Int, Int)>()
+  for node in 0..node_count {
+    for other in max(0, node - width)..node { edges.push((other, node)) }
+  }
+
+  edges
+}
+
+// Numbers the nodes at random, so that no shape is helped by the order that it was built in.
+fn shuffled(name: Str, node_count: Size, edges: [(Int, Int)]) -> Graph {
+  var rng = random.new(1), numbers = List.filled_by(node_count, node => node)
+  rng.shuffle(edit numbers)
+  renumbered = edges.map(((a, b)) => (numbers[a], numbers[b]))
+  Console.print("{name}: {node_count.with_commas()} nodes, {edges.size.with_commas()} edges")
+  timed("build", () => Graph(node_count, renumbered) catch e { panic("{e}") })
+}
+
+fn timed<T>(name: Str, work: fn() -> T) -> T {
+  start = Clock.monotonic()
+  answer = work()
+  Console.print("  {name.pad_end(16)} {(Clock.monotonic() - start).ms()} ms")
+  answer
+}
+
+fn check(what: Str, found: Int, expected: Int) {
+  if found != expected { panic("expected {expected} {what}, but found {found}") }
+}
+
+data Known { colors: Int, cliques: Int, independent: Int, safe_edges: Int }
+
+fn solve(graph: Graph, known: Known) {
+  :chordal(structure) = timed("recognize", () => recognize(graph)) else panic("it's chordal")
+  check("colors", timed("coloring", () => structure.best_coloring()).color_count, known.colors)
+  check("cliques", timed("cliques", () => structure.maximal_cliques()).size, known.cliques)
+  independent = timed("independent set", () => structure.largest_independent_set())
+  check("independent nodes", independent.size, known.independent)
+  _ = timed("safe partners", () => structure.safe_partners(graph.node_count() - 1))
+  check("safe edges", timed("safe edges", () => structure.safe_edges()).size, known.safe_edges)
+}
+
+fn solve_band(name: Str, node_count: Size, width: Size) {
+  solve(shuffled(name, node_count, band(node_count, width)), Known {
+    colors: width + 1,
+    cliques: node_count - width,
+    independent: node_count.ceil_div(width + 1),
+    safe_edges: node_count - width - 1,
+  })
+}
+
+// A path, and a hub that's joined to all of it. Every two nodes have a common neighbor.
+fn solve_fan(path_size: Size) {
+  edges = band(path_size, 1) + List.filled_by(path_size, node => (node, path_size))
+  solve(shuffled("fan", path_size + 1, edges), Known {
+    colors: 3,
+    cliques: path_size - 1,
+    independent: path_size.ceil_div(2),
+    safe_edges: path_size - 2,
+  })
+}
+
+// Every missing edge is safe.
+fn solve_star(leaves: Size) {
+  solve(shuffled("star", leaves + 1, List.filled_by(leaves, leaf => (leaf, leaves))), Known {
+    colors: 2,
+    cliques: leaves,
+    independent: leaves,
+    safe_edges: leaves * (leaves - 1) / 2,
+  })
+}
+
+fn refuse_ring(node_count: Size) {
+  graph = shuffled("ring", node_count, band(node_count, 1) + [(0, node_count - 1)])
+  :hole(nodes) = timed("recognize", () => recognize(graph)) else panic("a ring is a hole")
+  check("nodes in the hole", nodes.size, node_count)
+}
+
+fn main() {
+  solve_band("path", 200_000, 1)
+  solve_band("narrow band", 1_000_000, 10)
+  solve_band("wide band", 10_000, 500)
+  solve_band("clique", 3_000, 2_999)
+  solve_fan(200_000)
+  solve_star(3_000)
+  refuse_ring(1_000_000)
+}
