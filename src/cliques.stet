@@ -14,6 +14,9 @@ pub fn Structure.maximal_cliques(self) -> List<List<Int>> {
     }
   }
 
+  claim never panics
+  claim terminates
+
   owners = @owners_of_maximal_cliques()
   cliques = owners.map(owner => @own_clique(owner))
   prove every i in 0..owners.size { @graph.is_maximal_clique(cliques[i]) } by {
@@ -43,6 +46,9 @@ pub fn Structure.largest_clique(self) -> List<Int> {
   claim every nodes: List<Int> {
     if @graph.is_clique(nodes) { nodes.size <= result.size }
   }
+
+  claim never panics
+  claim terminates
 
   owner = @forest.earlier.find_max_by(row => row.size) else return []
   clique = @own_clique(owner)

@@ -17,6 +17,9 @@ pub fn Structure.best_coloring(self) -> Coloring {
     }
   }
 
+  claim never panics
+  claim terminates
+
   largest = @largest_clique()
   color_count = largest.size
   node_count = @graph.node_count()
@@ -25,7 +28,7 @@ pub fn Structure.best_coloring(self) -> Coloring {
   // For each color, the rank of the latest node that had it among its earlier neighbors.
   var blocked_at = List.filled(color_count, -1)
   for rank, node in @order.nodes {
-    invariant colors.size == node_count
+    invariant colors.size == node_count and every color in colors { 0 <= color < color_count }
     invariant every at in blocked_at { at < rank }
     invariant every a in 0..node_count {
       if @order.ranks[a] < rank {
@@ -50,10 +53,12 @@ pub fn Structure.best_coloring(self) -> Coloring {
 
 // Marking colors with the rank saves clearing the marks for each node.
 fn lowest_free_color(neighbors: [Int], colors: [Int], edit blocked_at: [Int], rank: Int) -> Int {
-  proved require every at in blocked_at { at < rank }
+  proved require neighbors.size < blocked_at.size, every at in blocked_at { at < rank }
   proved require every other in neighbors { 0 <= other < colors.size }
+  proved require every color in colors { 0 <= color < blocked_at.size }
   claim every at in blocked_at { at <= rank }
   claim 0 <= result <= neighbors.size and every other in neighbors { colors[other] != result }
+  claim never panics
 
   spec taken = neighbors.map(other => colors[other])
   for done, other in neighbors {
@@ -62,6 +67,12 @@ fn lowest_free_color(neighbors: [Int], colors: [Int], edit blocked_at: [Int], ra
     }
 
     blocked_at[colors[other]] = rank
+  }
+
+  prove any at in blocked_at { at != rank } by {
+    if every at in blocked_at { at == rank } {
+      pigeonhole(range_list(0, blocked_at.size), color => color, taken)
+    }
   }
 
   color = blocked_at.find_where(at => at != rank)

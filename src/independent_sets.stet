@@ -37,6 +37,9 @@ pub fn Structure.heaviest_independent_set(self, weights: [Int]) -> IndependentSe
     }
   }
 
+  claim never panics
+  claim terminates
+
   if weights.size != @graph.node_count() {
     fail WrongWeightCount { node_count: @graph.node_count(), weight_count: weights.size }
   }
@@ -60,6 +63,9 @@ pub fn Structure.largest_independent_set(self) -> List<Int> {
   claim every nodes: List<Int> {
     if @graph.is_independent(nodes) { nodes.size <= result.size }
   }
+
+  claim never panics
+  claim terminates
 
   weights = List.filled(@graph.node_count(), 1)
   heaviest = @heaviest_independent_set(weights) catch _ { panic("each node has a weight") }

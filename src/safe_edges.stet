@@ -42,6 +42,9 @@ pub fn Structure.safe_partners(self, node: Int) -> List<Int> {
     result.has(other) == (@graph.has_node(other) and @is_safe_edge(node, other))
   }
 
+  claim never panics
+  claim terminates
+
   @graph.nodes().filter(other => @is_safe_edge(node, other))
 }
 
@@ -55,6 +58,9 @@ pub fn Structure.safe_edges(self) -> List<(Int, Int)> {
       result.has((a, b)) == larger.is_chordal()
     }
   }
+
+  claim never panics
+  claim terminates
 
   edges = @shielded_edges()
   prove every (a, b) in edges { 0 <= a < b < @graph.node_count() and not @graph.joins(a, b) } by {

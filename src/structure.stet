@@ -75,6 +75,9 @@ pub fn Structure.elimination_order(self) -> List<Int> {
     }
   }
 
+  claim never panics
+  claim terminates
+
   @order.nodes.reversed()
 }
 
