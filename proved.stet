@@ -1,0 +1,42 @@
+// Harms that never happen, stated over a caller's own edge list and the calls that they'd make.
+// This file is only here for its proofs, and the package's users can't import it.
+
+import ./chordal { Graph, Structure, recognize }
+
+// Two things that were said to conflict never share a color, and are never both chosen.
+pub fn keeps_conflicts_apart(
+  node_count: Size,
+  edges: [(Int, Int)],
+  weights: [Int],
+  a: Int,
+  b: Int,
+) -> Bool {
+  require edges.has((a, b))
+  claim if succeeds { result }
+
+  :chordal(structure) = recognize(Graph(node_count, edges)) else return true
+  prove structure.graph.joins(a, b)
+  colors = structure.best_coloring().colors
+  chosen = structure.heaviest_independent_set(weights).nodes
+  colors[a] != colors[b] and not (chosen.has(a) and chosen.has(b))
+}
+
+// A graph is never refused because of an edge that was called safe, and always is after another.
+pub fn safe_edges_are_accepted(structure: Structure, a: Int, b: Int) -> Bool {
+  require 0 <= a < structure.graph.node_count(), 0 <= b < structure.graph.node_count()
+  require a != b, not structure.graph.has_edge(a, b)
+  claim succeeds and result
+
+  structure.is_safe_edge(a, b) == (recognize(structure.graph.with_edge(a, b)) is :chordal(_))
+}
+
+// A square with no diagonal is never accepted, wherever it is in a graph. This doesn't rest on the
+// definition of a hole, and so is a check on it.
+pub fn squares_are_refused(graph: Graph, a: Int, b: Int, c: Int, d: Int) -> Bool {
+  require graph.has_edge(a, b), graph.has_edge(b, c), graph.has_edge(c, d), graph.has_edge(d, a)
+  require a != c, b != d, not graph.has_edge(a, c), not graph.has_edge(b, d)
+  claim result
+
+  prove graph.is_hole([a, b, c, d])
+  recognize(graph) is :hole(_)
+}
