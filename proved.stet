@@ -15,7 +15,6 @@ pub fn keeps_conflicts_apart(
   claim if succeeds { result }
 
   :chordal(structure) = recognize(Graph(node_count, edges)) else return true
-  prove structure.graph.joins(a, b)
   colors = structure.best_coloring().colors
   chosen = structure.heaviest_independent_set(weights).nodes
   colors[a] != colors[b] and not (chosen.has(a) and chosen.has(b))

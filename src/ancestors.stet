@@ -13,7 +13,6 @@ fn Forest.jumps(self, graph: Graph, order: Order) -> List<Int> {
 
   var jumps = graph.nodes(), depths = List.filled(graph.node_count(), 0)
   for rank, node in order.nodes {
-    invariant jumps.size == graph.node_count()
     invariant every other, jump in jumps {
       if order.rank(other) < rank { @can_jump(order, other, jump) } else { jump == other }
     }
@@ -37,7 +36,6 @@ fn Structure.climb(self, node: Int, from: Int) -> Int {
 
   var at = node
   loop {
-    invariant @graph.has_node(at) and @lies_under(node, at)
     invariant at == node or @order.rank(at) >= from
     decreases @order.rank(at)
 

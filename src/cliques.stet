@@ -85,7 +85,6 @@ fn Structure.owners_of_maximal_cliques(self) -> List<Int> {
 
   var is_absorbed = List.filled(@graph.node_count(), false)
   for child, found in @forest.parents {
-    invariant is_absorbed.size == @graph.node_count()
     invariant every node in 0..is_absorbed.size {
       is_absorbed[node] == any other in 0..child { @absorbs(other, node) }
     }
@@ -160,12 +159,10 @@ proof fn extension_absorbs(structure: Structure, owner: Int, other: Int) {
   claim structure.is_absorbed(owner)
 
   earlier = structure.forest.earlier
-  prove not earlier[owner].has(other)
   prove earlier[other].has(owner) and is_subset(earlier[owner], earlier[other])
   if structure.forest.parents[other] is some(parent) {
     if parent == owner {
       pigeonhole(earlier[owner] + [owner], node => node, earlier[other])
-      prove structure.absorbs(other, owner)
     } else {
       extension_absorbs(structure, owner, parent)
     }

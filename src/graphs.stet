@@ -33,11 +33,6 @@ pub fn Graph.new(node_count: Size, edges: [(Int, Int)]) -> Graph fails BadEdge {
 
   var adjacent = List.filled(node_count, List<Int>())
   for done, (a, b) in edges {
-    invariant adjacent.size == node_count
-    invariant every (x, y) in edges[..done] {
-      0 <= x < node_count and 0 <= y < node_count and x != y
-    }
-
     invariant every (x, y) in edges[..done] { adjacent[x].has(y) and adjacent[y].has(x) }
     invariant every x, row in adjacent {
       every y in row { edges[..done].has((x, y)) or edges[..done].has((y, x)) }
@@ -50,8 +45,6 @@ pub fn Graph.new(node_count: Size, edges: [(Int, Int)]) -> Graph fails BadEdge {
 
   spec given = adjacent
   for node in 0..node_count {
-    invariant adjacent.size == node_count
-    invariant every x in 0..node { is_rising(adjacent[x]) }
     invariant every x in 0..node_count { has_same_nodes(adjacent[x], given[x]) }
 
     sort_uniquely(edit adjacent[node])

@@ -58,7 +58,6 @@ fn is_hole(graph: Graph, nodes: [Int]) -> Bool {
 
   var places = List<Int?>.filled(graph.node_count(), none)
   for place, node in nodes {
-    invariant places.size == graph.node_count()
     invariant every i in 0..place { places[nodes[i]] == i }
 
     if places[node] is not none { return false }
@@ -67,10 +66,6 @@ fn is_hole(graph: Graph, nodes: [Int]) -> Bool {
 
   last = nodes.size - 1
   for place, node in nodes {
-    invariant every i in 0..place {
-      graph.joins(nodes[i], nodes[if i == last { 0 } else { i + 1 }])
-    }
-
     invariant every i in 0..place, j in 0..nodes.size {
       if graph.joins(nodes[i], nodes[j]) {
         j == (if i == 0 { last } else { i - 1 }) or j == (if i == last { 0 } else { i + 1 })

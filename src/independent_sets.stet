@@ -45,7 +45,6 @@ pub fn Structure.heaviest_independent_set(self, weights: [Int]) -> IndependentSe
   }
 
   chosen = @choose_from_priced_cliques(@clique_prices(weights))
-  prove every node in chosen { weights[node] > 0 } by { is_paid_for(self, weights, node, 0) }
   prove every nodes: List<Int> {
     if @graph.is_independent(nodes) {
       nodes.sum(node => weights[node]) <= chosen.sum(node => weights[node])
@@ -80,7 +79,6 @@ fn Structure.clique_prices(self, weights: [Int]) -> List<Int> {
 
   var unpaid = weights.map(weight => max(weight, 0))
   for rank, node in reverse @order.nodes {
-    invariant unpaid.size == weights.size
     invariant every other in 0..weights.size {
       from = max(rank, @order.rank(other) + 1)
       unpaid[other] == max(weights[other] - paid(self, weights, other, from), 0)

@@ -64,7 +64,6 @@ pub fn Structure.safe_edges(self) -> List<(Int, Int)> {
 
   edges = @shielded_edges()
   prove every (a, b) in edges { 0 <= a < b < @graph.node_count() and not @graph.joins(a, b) } by {
-    prove edges.has((a, b))
     any_shield_will_do(self, a, b)
   }
 

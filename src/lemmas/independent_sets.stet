@@ -79,6 +79,8 @@ proof fn is_paid_no_more(
   if from < weights.size {
     is_paid_no_more(structure, weights, nodes, chosen, from + 1)
     pays_once(structure, weights, nodes, from)
+
+    // The chosen set is paid this price whenever there is one.
     pays_once(structure, weights, chosen, from)
   }
 }
@@ -98,7 +100,4 @@ proof fn is_no_heavier(structure: Structure, weights: [Int], nodes: [Int], chose
   prove every node in chosen { weights[node] == paid(structure, weights, node, 0) } by {
     is_paid_for(structure, weights, node, 0)
   }
-
-  sum_le(nodes, node => weights[node], node => paid(structure, weights, node, 0))
-  sum_same(chosen, node => weights[node], node => paid(structure, weights, node, 0))
 }

@@ -48,13 +48,10 @@ proof fn leaves_by_a_way_out(structure: Structure, top: Int, inside: Int, outsid
   if structure.order.rank(inside) < structure.order.rank(outside) {
     prove structure.forest.earlier[outside].has(inside)
     if structure.forest.parents[outside] is some(parent) {
-      prove not structure.lies_under(parent, top)
       leaves_by_a_way_out(structure, top, inside, parent)
     }
   } else {
-    prove structure.forest.earlier[inside].has(outside)
     if inside != top and structure.forest.parents[inside] is some(parent) {
-      prove structure.lies_under(parent, top)
       leaves_by_a_way_out(structure, top, parent, outside)
     }
   }
@@ -82,7 +79,6 @@ proof fn makes_no_hole(
     prove nodes.has(inside) and nodes.has(outside)
     if nodes.find(inside) is some(i) and nodes.find(outside) is some(j) {
       prove every k in 0..nodes.size { not structure.forest.earlier[top].has(nodes[k]) } by {
-        prove larger.joins(nodes[k], nodes[i]) and larger.joins(nodes[k], nodes[j])
         hole_has_no_triangle(larger, nodes, i, j, k)
       }
 
@@ -102,8 +98,6 @@ proof fn makes_no_hole(
 proof fn hole_has_only_nodes(graph: Graph, nodes: [Int]) {
   require graph.is_hole(nodes)
   claim every node in nodes { graph.has_node(node) }
-
-  prove every i in 1..nodes.size { graph.joins(nodes[i - 1], nodes[i]) }
 }
 
 proof fn hole_has_no_triangle(graph: Graph, nodes: [Int], i: Int, j: Int, k: Int) {
@@ -128,6 +122,7 @@ proof fn stays_on_one_side(structure: Structure, top: Int, nodes: [Int], from: I
       leaves_by_a_way_out(structure, top, this, next)
     }
 
+    // Entering is leaving, taken backward.
     if structure.lies_under(next, top) and not structure.lies_under(this, top) {
       leaves_by_a_way_out(structure, top, next, this)
     }

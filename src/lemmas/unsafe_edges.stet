@@ -169,9 +169,7 @@ proof fn direct_detour_is_a_hole(graph: Graph, a: Int, b: Int, walk: [Int], larg
   require every j in 0..walk.size, i in 0..j { not has_shortcut(graph, walk, i, j) }
   claim larger.is_hole(walk) and not larger.is_chordal()
 
-  prove every i in 1..walk.size { graph.joins(walk[i - 1], walk[i]) }
-  prove walk.size > 2
-  prove graph.joins(walk[1], a) and graph.joins(walk[1], walk[2])
+  // Two nodes would be the missing edge, and the middle one of three would be a common neighbor.
   prove walk.size >= 4
 
   pigeonhole_in_range(walk, node => node, 0, graph.node_count())
