@@ -13,3 +13,14 @@
 4. The cliques that I'm given are all of the maximal cliques, each once, and nothing else.
 5. No edge joins two nodes of my independent set, and no other such set is heavier.
 6. Adding an edge that's called safe keeps my graph chordal, and no such edge is kept from me.
+
+## Other rules
+- A hole isn't always the graph's shortest, and may start at any of its nodes.
+- A graph with no nodes is chordal. It has no maximal cliques, and needs no colors.
+- Cliques, independent sets, neighbors and safe partners list their nodes in rising order. Safe edges
+  are in rising order too, each once, with its lower node first.
+- A node whose weight is zero or less is never in a heaviest independent set. The set's total weight
+  is an `i128`, so it can't overflow.
+- An edge from a node to itself is never safe. `has_edge` is false for a number that isn't a node.
+- Where several answers are equally good, the same graph always gets the same one, in whatever order
+  its edges were given.
