@@ -196,11 +196,11 @@ fn Structure.is_outer_end(self, top: Int, node: Int) -> Bool {
   require 0 <= top < @graph.node_count(), 0 <= node < @graph.node_count()
   claim result == (not @lies_under(node, top) and @graph.joins_all(node, @forest.earlier[top]))
 
-  // This rules out the ways out themselves, which would each fail the last test only slowly.
   proof if @graph.joins(top, node) and not @lies_under(node, top) {
     leaves_by_a_way_out(self, top, top, node)
   }
 
+  // The first test rules out the ways out themselves, which would fail the last one only slowly.
   if @graph.has_edge(top, node) or @is_under(node, top) { return false }
   @forest.earlier[top].all(way_out => @graph.has_edge(node, way_out))
 }
