@@ -1,4 +1,4 @@
-import chordal { Graph }
+import chordal { BadEdge, Graph }
 
 test "edges have no direction, and repeats count once" {
   graph = Graph(4, [(2, 0), (0, 1), (1, 0), (0, 2)])
@@ -28,4 +28,10 @@ test "adding an edge makes a new graph, and checks the edge" {
   expect not graph.has_edge(0, 1)
   expect graph.with_edge(0, 3) fails :unknown_node(0, 3)
   expect graph.with_edge(1, 1) fails :self_loop(1)
+}
+
+test "a refusal says what's wrong with the edge" {
+  expect "{BadEdge.self_loop(2)}" == "an edge joins node 2 to itself"
+  expect "{BadEdge.unknown_node(1, 3)}"
+    == "the edge (1, 3) has an end that isn't a node of the graph"
 }

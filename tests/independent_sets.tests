@@ -56,3 +56,8 @@ test "on larger chordal graphs, no subset is heavier" (seed: u32, weights: [Int;
   expect_heaviest(structure, weights)
   expect_heaviest(structure, List.filled_by(11, _ => rng.below(100)))
 }
+
+test "a refusal says how many weights are needed" {
+  refusal = WrongWeightCount { node_count: 3, weight_count: 2 }
+  expect "{refusal}" == "expected a weight for each of 3 nodes, but got 2"
+}
