@@ -2,6 +2,7 @@
 // This file is only here for its proofs, and the package's users can't import it.
 
 import ./chordal { Graph, Structure, recognize }
+import ./src/graphs
 
 // Two things that were said to conflict never share a color, and are never both chosen.
 pub fn keeps_conflicts_apart(
@@ -38,4 +39,38 @@ pub fn squares_are_refused(graph: Graph, a: Int, b: Int, c: Int, d: Int) -> Bool
 
   prove graph.is_hole([a, b, c, d])
   recognize(graph) is :hole(_)
+}
+
+// The order of the edges, their directions and their repeats make no difference to the verdict.
+// That covers the hole, and all of the structure, which every other answer is worked out from.
+pub fn ignores_edge_order(
+  node_count: Size,
+  these: [(Int, Int)],
+  those: [(Int, Int)],
+) -> ProofOnly<Bool> {
+  proved require every (a, b) in these { those.has((a, b)) or those.has((b, a)) }
+  proved require every (a, b) in those { these.has((a, b)) or these.has((b, a)) }
+  claim if succeeds { result }
+
+  this = Graph(node_count, these)
+  that = Graph(node_count, those)
+  proof graphs.edges_decide_the_graph(this, that)
+  (first, second) = (recognize(this), recognize(that))
+  proof_only(identical(first, second))
+}
+
+// Nor does it matter whether an edge was there from the start, or was added later.
+pub fn ignores_when_an_edge_came(
+  node_count: Size,
+  edges: [(Int, Int)],
+  a: Int,
+  b: Int,
+) -> ProofOnly<Bool> {
+  claim if succeeds { result }
+
+  at_once = Graph(node_count, edges + [(a, b)])
+  grown = Graph(node_count, edges).with_edge(a, b)
+  proof graphs.edges_decide_the_graph(at_once, grown)
+  (first, second) = (recognize(at_once), recognize(grown))
+  proof_only(identical(first, second))
 }

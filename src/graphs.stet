@@ -111,6 +111,19 @@ pub fn Graph.has_edge(self, a: Int, b: Int) -> Bool {
   row.get(row.partition_point(other => other < b)) == b
 }
 
+// A graph keeps no trace of how its edges were given, so no answer can depend on that.
+pub proof fn edges_decide_the_graph(this: Graph, that: Graph) {
+  require this.node_count() == that.node_count()
+  require every a: Int, b: Int { this.joins(a, b) == that.joins(a, b) }
+  claim identical(this, that)
+
+  prove every node in 0..this.node_count() {
+    identical(this.adjacent[node], that.adjacent[node])
+  } by {
+    same_members_sorted(this.adjacent[node], that.adjacent[node], (a, b) => a < b)
+  }
+}
+
 // The claims are written in terms of these, and of those in definitions.stet.
 
 pub spec fn Graph.has_node(self, node: Int) -> Bool { 0 <= node < @adjacent.size }
