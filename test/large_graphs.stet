@@ -76,10 +76,37 @@ fn solve_star(leaves: Size) {
   })
 }
 
+// Returns the size of the hole that the graph is refused for.
+fn refuse(graph: Graph) -> Size {
+  :hole(nodes) = timed("recognize", () => recognize(graph)) else panic("it has a hole")
+  members = Set.of(nodes)
+  check("different nodes in the hole", members.size, nodes.size)
+  for at, node in nodes {
+    if not graph.has_edge(node, nodes[(at + 1) % nodes.size]) { panic("the hole has a gap") }
+    check("neighbors on the hole", graph.neighbors(node).count(other => members.has(other)), 2)
+  }
+
+  nodes.size
+}
+
 fn refuse_ring(node_count: Size) {
   graph = shuffled("ring", node_count, band(node_count, 1) + [(0, node_count - 1)])
-  :hole(nodes) = timed("recognize", () => recognize(graph)) else panic("a ring is a hole")
-  check("nodes in the hole", nodes.size, node_count)
+  check("nodes in the hole", refuse(graph), node_count)
+}
+
+// One edge is missing from the middle of a band. That opens a square, and no other hole.
+fn refuse_torn_band(node_count: Size) {
+  middle = node_count / 2
+  edges = band(node_count, 2).filter(edge => edge != (middle, middle + 1))
+  check("nodes in the hole", refuse(shuffled("torn band", node_count, edges)), 4)
+}
+
+// One edge spans the middle tenth of a band, and there are very many ways back to close a hole.
+fn refuse_bridged_band(node_count: Size, width: Size) {
+  span = node_count / 10
+  bridge = ((node_count - span) / 2, (node_count + span) / 2)
+  size = refuse(shuffled("bridged band", node_count, band(node_count, width) + [bridge]))
+  if size <= span / width { panic("no way back is as short as {size} nodes") }
 }
 
 fn main() {
@@ -90,4 +117,6 @@ fn main() {
   solve_fan(200_000)
   solve_star(3_000)
   refuse_ring(1_000_000)
+  refuse_torn_band(500_000)
+  refuse_bridged_band(500_000, 10)
 }

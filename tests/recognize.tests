@@ -54,3 +54,23 @@ test "a chordal graph is accepted, and its verdict is sound once an edge is flip
     expect_evidence(graph_of(40, if edges.has(flipped) { others } else { others + [flipped] }))
   }
 }
+
+test "a large graph's only hole is found, and it's accepted once that's filled in" (seed: u32) {
+  var rng = random.new(seed)
+  node_count = 600
+  ring_size = 4 + rng.below(if rng.below(2) == 0 { 3 } else { 60 })
+  ring = List.filled_by(ring_size, node => (node, (node + 1) % ring_size))
+  edges = samples.grown_from(edit rng, ring_size, ring, node_count)
+
+  // The search starts from node 0, which is the last one that was grown.
+  var numbers = List.filled_by(node_count, node => node_count - 1 - node)
+  rng.shuffle(edit numbers[..node_count - 1])
+  renumbered = edges.map(((a, b)) => (numbers[a], numbers[b]))
+  graph = graph_of(node_count, renumbered)
+  expect recognize(graph) is :hole(nodes)
+    and model.is_hole(graph, nodes)
+    and nodes.sorted() == numbers[..ring_size].sorted()
+
+  chords = numbers[2..ring_size].map(node => (numbers[0], node))
+  expect recognize(graph_of(node_count, renumbered + chords)) is :chordal(_)
+}

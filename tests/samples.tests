@@ -62,6 +62,28 @@ pub fn random_chordal_graph(edit rng: random.Rng, node_count: Size) -> Graph {
   graph_of(node_count, pairs(node_count).filter(((a, b)) => parts[a].has_any(parts[b])))
 }
 
+// Grows a graph by joining each new node to a clique, which makes no new hole. Most are joined to
+// recent nodes, so the last ones end up far from the edges that it started with.
+pub fn grown_from(
+  edit rng: random.Rng,
+  start_count: Size,
+  start: [(Int, Int)],
+  node_count: Size,
+) -> List<(Int, Int)> {
+  var edges = copy start, cliques = start.map(((a, b)) => List.filled(1, a) + [b])
+  for node in start_count..node_count {
+    reach = if rng.below(50) == 0 { cliques.size } else { min(3, cliques.size) }
+    var clique = copy cliques[cliques.size - 1 - rng.below(reach)]
+    rng.shuffle(edit clique)
+    if clique.size > 1 and rng.below(2) == 0 { clique.truncate(clique.size - 1) }
+    clique.truncate(6)
+    for other in clique { edges.push((other, node)) }
+    cliques.push(clique + [node])
+  }
+
+  edges
+}
+
 pub fn structure_of(graph: Graph) -> Structure {
   :chordal(structure) = recognize(graph) else panic("a sample isn't chordal")
   structure
