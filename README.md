@@ -55,8 +55,16 @@ a list does with a bad index.
 ## Speed
 Recognition, cliques, coloring and independent sets take time linear in the graph's size, apart from
 sorting and binary searches. `is_safe_edge` takes a few binary searches for each member of one
-clique, and `safe_partners` asks it about every node. `safe_edges` can take quadratic time and
-memory, since a star or a graph in many pieces has that many, and it slows down with large cliques.
+clique, and `safe_partners` asks it about every node.
+
+**`safe_edges` can take quadratic time, even when it lists few edges.** For each node, it tries every
+neighbor of one of that node's neighbors, or every node if it's the first in its piece of the graph.
+Each try costs about as much as `is_safe_edge`, so large cliques slow it further. It's quick on a
+connected graph whose nodes all have few neighbors, and may be slow if some have very many. Take a
+clique of 20 nodes, and m more that are each joined to a different 10 of those. There are only 10m
+safe edges, but listing them took 0.5 s, 1.9 s and 7.7 s for m of 5,000, 10,000 and 20,000, where
+`safe_partners` took 4 ms for one node. Its memory does go by the number of edges that it lists,
+which is quadratic for a star or a graph in many pieces.
 
 On a graph of a million nodes and ten million edges, numbered at random, one core took about 1 s to
 build it, 2.5 s to recognize it, 0.3 s each for the cliques, the coloring and an independent set, and

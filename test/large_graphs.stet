@@ -76,6 +76,25 @@ fn solve_star(leaves: Size) {
   })
 }
 
+// A clique of 20, and leaves that are each joined to a different half of it. Only the edges from a
+// leaf to the other half are safe, but listing them takes time quadratic in the number of leaves.
+fn solve_halves(leaves: Size) {
+  var rng = random.new(1), members = List.filled_by(20, node => node), halves = Set<List<Int>>()
+  while halves.size < leaves {
+    rng.shuffle(edit members)
+    halves.add(members[..10].sorted())
+  }
+
+  var edges = band(20, 19)
+  for leaf, half in halves.keys() { edges.append(half.map(member => (member, 20 + leaf))) }
+  solve(shuffled("halves of a clique", 20 + leaves, edges), Known {
+    colors: 20,
+    cliques: leaves + 1,
+    independent: leaves,
+    safe_edges: 10 * leaves,
+  })
+}
+
 // Returns the size of the hole that the graph is refused for.
 fn refuse(graph: Graph) -> Size {
   :hole(nodes) = timed("recognize", () => recognize(graph)) else panic("it has a hole")
@@ -116,6 +135,7 @@ fn main() {
   solve_band("clique", 3_000, 2_999)
   solve_fan(200_000)
   solve_star(3_000)
+  solve_halves(5_000)
   refuse_ring(1_000_000)
   refuse_torn_band(500_000)
   refuse_bridged_band(500_000, 10)
