@@ -5,6 +5,8 @@
 // that are tied so far, best group first, and each visit moves the visited node's neighbors into a
 // new group just ahead of their old one.
 
+part lemmas/lex_bfs
+
 import ./graphs { Graph }
 
 // The nodes in some order. `ranks[node]` is where a node stands in `nodes`.
@@ -16,6 +18,26 @@ pub type Order { pub readonly nodes: List<Int>, pub readonly ranks: List<Int> }
 // For claims, which can then ask about any number.
 pub spec fn Order.rank(self, node: Int) -> Int {
   if 0 <= node < @ranks.size { @ranks[node] } else { -1 }
+}
+
+// Whether two nodes have the same neighbors among those that rank below `limit`.
+pub spec fn Order.ties(self, graph: Graph, a: Int, b: Int, limit: Int) -> Bool {
+  every node in 0..@ranks.size {
+    if @ranks[node] < limit { graph.joins(node, a) == graph.joins(node, b) }
+  }
+}
+
+// The first node to tell two later ones apart, by being joined to just one, is joined to the
+// earlier of them. This says so only where that first node ranks below `visited`.
+pub spec fn Order.is_lexicographic(self, graph: Graph, visited: Int) -> Bool {
+  every node in 0..@ranks.size, early in 0..@ranks.size, late in 0..@ranks.size {
+    if @ranks[node] < visited
+        and @ranks[node] < @ranks[early] < @ranks[late]
+        and graph.joins(node, late)
+        and @ties(graph, early, late, @ranks[node]) {
+      graph.joins(node, early)
+    }
+  }
 }
 
 fn Order.new(node_count: Size) -> Order {
@@ -57,28 +79,75 @@ fn Groups.drop_first_node(edit self, group: Int) {
   if @all[group].start == @all[group].end { @empty.push(group) }
 }
 
+// A search that's under way. `group_of[node]` only means something while that node is waiting.
+type Search { order: Order, group_of: List<Int>, groups: Groups }
+
 // Returns the nodes in the order that the search visits them, starting from node 0.
 pub fn search(graph: Graph) -> Order {
   claim result.nodes.size == graph.node_count()
+  claim result.is_lexicographic(graph, graph.node_count())
+  claim never panics
+  claim terminates
 
   node_count = graph.node_count()
-  var order = Order(node_count), group_of = List.filled(node_count, 0)
-  var groups = Groups { all: [Group { start: 0, end: node_count }] }
-  for visit in 0..node_count {
-    node = order.nodes[visit]
-    groups.drop_first_node(group_of[node])
-    for neighbor in graph.neighbors(node) {
-      if order.ranks[neighbor] < visit { continue }
-
-      // The two groups touch, so the first place of one can become the last place of the other.
-      group = group_of[neighbor]
-      ahead = groups.split(group, visit)
-      order.move(neighbor, groups.all[group].start)
-      groups.drop_first_node(group)
-      groups.all[ahead].end += 1
-      group_of[neighbor] = ahead
-    }
+  var state = Search {
+    order: Order(node_count),
+    group_of: List.filled(node_count, 0),
+    groups: Groups { all: [Group { start: 0, end: node_count }] },
   }
 
-  order
+  for visit in 0..node_count {
+    invariant state.order.nodes.size == node_count and state.is_grouped(visit)
+    invariant state.groups_are_ties(graph, visit)
+    invariant state.order.is_lexicographic(graph, visit)
+
+    spec before = state
+    state.visit_next(graph, visit)
+    proof visit_keeps_ties(graph, before, state, visit)
+    proof visit_keeps_order(graph, before, state, visit)
+  }
+
+  take state.order
+}
+
+// Visits the best waiting node, and moves its waiting neighbors ahead of those that they tied with.
+fn Search.visit_next(edit self, graph: Graph, visit: Int) {
+  proved require 0 <= visit < @order.nodes.size == graph.node_count(), @is_grouped(visit)
+  claim @is_grouped(visit + 1)
+  claim @refines(old self, visit, graph.neighbors((old @order).nodes[visit]))
+  claim never panics
+
+  spec before = self
+  node = @order.nodes[visit]
+  spec first = @groups.all[@group_of[node]].start
+  prove @order.ranks[@order.nodes[first]] == first == visit
+  @groups.drop_first_node(@group_of[node])
+  neighbors = graph.neighbors(node)
+  for done, neighbor in neighbors {
+    invariant @is_grouped(visit + 1)
+    invariant @refines(before, visit, neighbors[..done])
+    invariant @tracks_splits(before, visit, neighbors[..done])
+
+    if @order.ranks[neighbor] < visit { continue }
+    spec last = self
+    @promote(neighbor, visit)
+    proof promotion_refines(before, last, self, visit, neighbors, done)
+  }
+}
+
+// Moves a node into the group just ahead of its own. The two groups touch, so the first place of
+// one can become the last place of the other.
+fn Search.promote(edit self, node: Int, visit: Int) {
+  proved require @is_grouped(visit + 1), @is_waiting(node, visit + 1)
+  proved require @can_split(@group_of[node], visit)
+  claim @is_grouped(visit + 1)
+  claim @promotes(old self, node, visit)
+  claim never panics
+
+  group = @group_of[node]
+  ahead = @groups.split(group, visit)
+  @order.move(node, @groups.all[group].start)
+  @groups.drop_first_node(group)
+  @groups.all[ahead].end += 1
+  @group_of[node] = ahead
 }
