@@ -5,7 +5,10 @@ pub module
 
 part src/structure, src/ancestors, src/cliques, src/coloring, src/independent_sets
 part src/safe_edges
-part src/lemmas/independent_sets, src/lemmas/safe_edges, src/lemmas/unsafe_edges
+part src/lemmas/open_corners
+part src/lemmas/independent_sets
+part src/lemmas/safe_edges
+part src/lemmas/unsafe_edges
 
 import ./src/graphs { is_rising, is_subset }
 import ./src/holes { Corner }
@@ -25,11 +28,13 @@ pub fn recognize(take graph: Graph) -> Verdict {
     :hole(nodes) => graph.is_hole(nodes)
   }
 
+  claim never panics
+  claim terminates
+
   order = lex_bfs.search(graph)
   forest = Forest(graph, order)
   if find_open_corner(graph, order, forest) is some(corner) {
-    // This needs the search's order. Among the nodes that it has visited, any two unjoined
-    // neighbors of the last are linked by a path that avoids that node's other neighbors.
+    proof has_a_bypass(graph, order, corner)
     return :hole(holes.through(graph, corner) else panic("the first open corner is on a hole"))
   }
 

@@ -44,7 +44,7 @@ fn find_open_corner(graph: Graph, order: Order, forest: Forest) -> Corner? {
     every row in forest.earlier { graph.is_clique(row) }
   }
 
-  claim if result is some(corner) { corner.is_in(graph) }
+  claim if result is some(corner) { corner.is_in(graph) and is_in_order(order, corner) }
 
   for rank, node in order.nodes {
     invariant every done in 0..rank { graph.is_clique(forest.earlier[order.nodes[done]]) }
