@@ -1,8 +1,17 @@
 // Harms that never happen, stated over a caller's own edge list and the calls that they'd make.
 // This file is only here for its proofs, and the package's users can't import it.
 
-import ./chordal { Graph, Structure, recognize }
+import ./chordal { Graph, Structure, Verdict, recognize }
 import ./src/graphs
+
+// No list of edges can crash or hang its caller. Unless one of them is bad, there's a verdict.
+pub fn always_gets_a_verdict(node_count: Size, edges: [(Int, Int)]) -> Verdict {
+  claim succeeds == every (a, b) in edges { 0 <= a < node_count and 0 <= b < node_count and a != b }
+  claim never panics
+  claim terminates
+
+  recognize(Graph(node_count, edges))
+}
 
 // Two things that were said to conflict never share a color, and are never both chosen.
 pub fn keeps_conflicts_apart(
@@ -14,6 +23,8 @@ pub fn keeps_conflicts_apart(
 ) -> Bool {
   require edges.has((a, b))
   claim if succeeds { result }
+  claim never panics
+  claim terminates
 
   :chordal(structure) = recognize(Graph(node_count, edges)) else return true
   colors = structure.best_coloring().colors
@@ -26,6 +37,8 @@ pub fn safe_edges_are_accepted(structure: Structure, a: Int, b: Int) -> Bool {
   require 0 <= a < structure.graph.node_count(), 0 <= b < structure.graph.node_count()
   require a != b, not structure.graph.has_edge(a, b)
   claim succeeds and result
+  claim never panics
+  claim terminates
 
   structure.is_safe_edge(a, b) == (recognize(structure.graph.with_edge(a, b)) is :chordal(_))
 }
@@ -36,6 +49,8 @@ pub fn squares_are_refused(graph: Graph, a: Int, b: Int, c: Int, d: Int) -> Bool
   require graph.has_edge(a, b), graph.has_edge(b, c), graph.has_edge(c, d), graph.has_edge(d, a)
   require a != c, b != d, not graph.has_edge(a, c), not graph.has_edge(b, d)
   claim result
+  claim never panics
+  claim terminates
 
   prove graph.is_hole([a, b, c, d])
   recognize(graph) is :hole(_)

@@ -31,6 +31,9 @@ pub fn Graph.new(node_count: Size, edges: [(Int, Int)]) -> Graph fails BadEdge {
     }
   }
 
+  claim never panics
+  claim terminates
+
   var adjacent = List.filled(node_count, List<Int>())
   for done, (a, b) in edges {
     invariant every (x, y) in edges[..done] { adjacent[x].has(y) and adjacent[y].has(x) }
@@ -57,6 +60,8 @@ pub fn Graph.new(node_count: Size, edges: [(Int, Int)]) -> Graph fails BadEdge {
 pub fn Graph.with_edge(self, a: Int, b: Int) -> Graph fails BadEdge {
   claim succeeds == (@has_node(a) and @has_node(b) and a != b)
   claim if succeeds { result.adds_edge(self, a, b) }
+  claim never panics
+  claim terminates
 
   check_edge(@node_count(), a, b)
   var adjacent = @adjacent
@@ -90,6 +95,8 @@ pub fn Graph.node_count(self) -> Size { @adjacent.size }
 
 pub fn Graph.nodes(self) -> List<Int> {
   claim result.size == @node_count() and every at, node in result { node == at }
+  claim never panics
+  claim terminates
 
   List.filled_by(@node_count(), node => node)
 }
@@ -99,6 +106,8 @@ pub fn Graph.neighbors(self, node: Int) -> [Int] {
   require 0 <= node < @node_count()
   claim is_rising(result)
   claim every other: Int { result.has(other) == @joins(node, other) }
+  claim never panics
+  claim terminates
 
   @adjacent[node]
 }
@@ -106,6 +115,8 @@ pub fn Graph.neighbors(self, node: Int) -> [Int] {
 // A number that isn't a node has no edges.
 pub fn Graph.has_edge(self, a: Int, b: Int) -> Bool {
   claim result == @joins(a, b)
+  claim never panics
+  claim terminates
 
   row = @adjacent.get(a) else return false
   row.get(row.partition_point(other => other < b)) == b
