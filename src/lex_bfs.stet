@@ -97,9 +97,8 @@ pub fn search(graph: Graph) -> Order {
   }
 
   for visit in 0..node_count {
-    invariant state.order.nodes.size == node_count and state.is_grouped(visit)
-    invariant state.groups_are_ties(graph, visit)
-    invariant state.order.is_lexicographic(graph, visit)
+    // Nodes share a group just when they're tied, and each broken tie went to the right node.
+    invariant state.groups_are_ties(graph, visit) and state.order.is_lexicographic(graph, visit)
 
     spec before = state
     state.visit_next(graph, visit)
@@ -119,12 +118,14 @@ fn Search.visit_next(edit self, graph: Graph, visit: Int) {
 
   spec before = self
   node = @order.nodes[visit]
+
+  // No waiting node ranks lower, so it's the first of its group.
   spec first = @groups.all[@group_of[node]].start
   prove @order.ranks[@order.nodes[first]] == first == visit
   @groups.drop_first_node(@group_of[node])
+
   neighbors = graph.neighbors(node)
   for done, neighbor in neighbors {
-    invariant @is_grouped(visit + 1)
     invariant @refines(before, visit, neighbors[..done])
     invariant @tracks_splits(before, visit, neighbors[..done])
 

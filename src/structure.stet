@@ -125,8 +125,6 @@ proof fn is_no_hole(structure: Structure, nodes: [Int]) {
     at = latest_place(structure.order, nodes)
     before = nodes[if at == 0 { nodes.size - 1 } else { at - 1 }]
     after = nodes[if at == nodes.size - 1 { 0 } else { at + 1 }]
-    prove structure.forest.earlier[nodes[at]].has(before)
-    prove structure.forest.earlier[nodes[at]].has(after)
 
     // This is an edge across the loop.
     prove before != after and structure.graph.joins(before, after)

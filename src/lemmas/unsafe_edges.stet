@@ -173,5 +173,4 @@ proof fn direct_detour_is_a_hole(graph: Graph, a: Int, b: Int, walk: [Int], larg
   prove walk.size >= 4
 
   pigeonhole_in_range(walk, node => node, 0, graph.node_count())
-  prove larger.is_hole(walk)
 }
