@@ -7,6 +7,7 @@ part of chordal
 // are at most as many as there are nodes.
 pub fn Structure.maximal_cliques(self) -> List<List<Int>> {
   claim every clique in result { @graph.is_maximal_clique(clique) and is_rising(clique) }
+  claim result.size <= @graph.node_count()
   claim every j in 0..result.size, i in 0..j { result[i] != result[j] }
   claim every nodes: List<Int> {
     if nodes.size > 0 and @graph.is_clique(nodes) {
