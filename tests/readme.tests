@@ -1,0 +1,11 @@
+import chordal { Graph, IndependentSet }
+import ./samples { structure_of }
+
+test "the example in README.md gets the answers that it shows" {
+  structure = structure_of(Graph(5, [(0, 1), (1, 2), (2, 0), (2, 3), (3, 4)]))
+  expect structure.maximal_cliques() == [[0, 1, 2], [2, 3], [3, 4]]
+  expect structure.best_coloring().colors == [0, 1, 2, 0, 1]
+  expect structure.heaviest_independent_set([1, 2, 9, 5, 1])
+    == IndependentSet { nodes: [2, 4], weight: 10 }
+  expect structure.safe_edges() == [(0, 3), (1, 3), (2, 4)]
+}
