@@ -13,6 +13,7 @@
 4. The cliques that I'm given are all of the maximal cliques, each once, and nothing else.
 5. No edge joins two nodes of my independent set, and no other such set is heavier.
 6. Adding an edge that's called safe keeps my graph chordal, and no such edge is kept from me.
+7. My graph is always either accepted or refused. Asking never panics or hangs.
 
 ## Other rules
 - A hole isn't always the graph's shortest, and may start at any of its nodes.

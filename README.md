@@ -62,9 +62,9 @@ neighbor of one of that node's neighbors, or every node if it's the first in its
 Each try costs about as much as `is_safe_edge`, so large cliques slow it further. It's quick on a
 connected graph whose nodes all have few neighbors, and may be slow if some have very many. Take a
 clique of 20 nodes, and m more that are each joined to a different 10 of those. There are only 10m
-safe edges, but listing them took 0.5 s, 1.9 s and 7.7 s for m of 5,000, 10,000 and 20,000, where
-`safe_partners` took 4 ms for one node. Its memory does go by the number of edges that it lists,
-which is quadratic for a star or a graph in many pieces.
+safe edges, but listing them took 0.5 s, 1.9 s and 7.7 s for m of 5,000, 10,000 and 20,000. On the
+largest, `safe_partners` took 4 ms for one node. The memory that `safe_edges` takes does go by the
+number of edges that it lists, which is quadratic for a star or a graph in many pieces.
 
 On a graph of a million nodes and ten million edges, numbered at random, one core took about 1 s to
 build it, 2.5 s to recognize it, 0.3 s each for the cliques, the coloring and an independent set, and
@@ -75,6 +75,13 @@ The claims use the definitions in src/definitions.stet.
 
 **Proved,** for every graph and all weights:
 - A graph has exactly the edges that it was given, and only a bad edge is refused.
+- `recognize` always reaches a verdict, and it's the right one. A refusal shows a loop of at least
+  four different nodes with no edge across it, and a graph that's accepted has no such loop.
+- The search that `recognize` runs is lexicographic: the first visited node to be joined to just one
+  of two waiting nodes puts that one ahead.
+- The order of the edges, their directions and their repeats make no difference, and nor does adding
+  one later by `with_edge`. You get the identical hole or structure, from which every other answer
+  is worked out.
 - The structure's elimination order has every node, and each one's later neighbors form a clique.
 - The maximal cliques are all there, each once, with nothing else. No clique is larger than the
   largest one.
@@ -84,16 +91,20 @@ The claims use the definitions in src/definitions.stet.
   heavier (or, for the largest, larger).
 - A missing edge is called safe if and only if the graph is still chordal with it, whether you ask
   about one edge or list them.
-- A structure answers each of those questions in finite time and without a panic, given nodes that
-  exist and enough memory.
+- Every call in the table above ends, and without a panic, given nodes that exist.
 
-**Checked on every call** of `recognize`, by checks that are proved to pass nothing wrong:
-- A refusal shows a loop of at least four different nodes with no edge across it.
-- A graph that's accepted has no such loop.
+**Where the proofs stop.** They assume that memory doesn't run out, and that Stet's standard library
+keeps its own claims. They show that a call ends, but not how soon. They don't say which hole you're
+shown, or which of several equally good answers you get.
+
+**Checked on every call:** `neighbors`, `is_safe_edge` and `safe_partners` check that they're given
+nodes. `recognize` also checks a hole before it returns one, and that check is proved to pass.
 
 **Only tested:**
-- That `recognize` always reaches a verdict. If its search were wrong, it would panic or not return,
-  and not give a wrong one. It's tried on all two million graphs of up to seven nodes, on random
-  ones, and on a few of up to a million nodes.
-- That the search's order is lexicographic, which is compared with the textbook rule.
-- The speeds above, which were only measured.
+- That the definitions mean what the textbooks do. The answers are compared with searches of all
+  subsets on every graph of up to six nodes, and the numbers of graphs accepted with the published
+  ones, up to seven nodes.
+- That those three calls panic on a number that isn't a node.
+- What a `BadEdge` or a `WrongWeightCount` holds, and its message.
+- The speeds above, which were only measured. test/large_graphs.stet checks answers on graphs of up
+  to a million nodes, some with a hole deep inside, and prints their times but sets no limit.
