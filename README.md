@@ -101,9 +101,9 @@ shown, or which of several equally good answers you get.
 nodes. `recognize` also checks a hole before it returns one, and that check is proved to pass.
 
 **Only tested:**
-- That the definitions mean what the textbooks do. The answers are compared with searches of all
-  subsets on every graph of up to six nodes, and the numbers of graphs accepted with the published
-  ones, up to seven nodes.
+- That the definitions mean what the textbooks do. The answers are compared with brute force on
+  every graph of up to six nodes, and the numbers of graphs accepted with the published ones, up to
+  seven nodes.
 - That those three calls panic on a number that isn't a node.
 - What a `BadEdge` or a `WrongWeightCount` holds, and its message.
 - The speeds above, which were only measured. test/large_graphs.stet checks answers on graphs of up
