@@ -1,6 +1,6 @@
 // Fails if a call takes far longer than the size of its graph and its answer would explain.
 
-import chordal { Graph, recognize }
+import chordal { Graph, Structure, recognize }
 import random
 
 const sample_size = 200_000
@@ -28,12 +28,25 @@ fn expect_quick(name: Str, graph_size: Size, work: fn() -> Size) {
   panic("the last call took too long")
 }
 
+fn structure_of(node_count: Size, edges: [(Int, Int)]) -> Structure {
+  graph = Graph(node_count, edges) catch e { panic("{e}") }
+  :chordal(structure) = recognize(graph) else panic("it's chordal")
+  structure
+}
+
 fn expect_quick_answers(name: Str, node_count: Size, edges: [(Int, Int)]) {
   Console.print("{name}: {node_count.with_commas()} nodes, {edges.size.with_commas()} edges")
   size = node_count + edges.size
-  graph = Graph(node_count, edges)
-  :chordal(structure) = recognize(graph) else panic("it's chordal")
+  expect_quick("build, recognize", size, () => structure_of(node_count, edges).graph.node_count())
+
+  structure = structure_of(node_count, edges)
+  expect_quick("cliques", size, () => structure.maximal_cliques().size)
+  expect_quick("coloring", size, () => structure.best_coloring().colors.size)
+  expect_quick("independent set", size, () => structure.largest_independent_set().size)
   expect_quick("safe edges", size, () => structure.safe_edges().size)
+
+  // This one makes several searches for each node.
+  expect_quick("safe partners", size + 20 * node_count, () => structure.safe_partners(0).size)
 }
 
 // Variable 1 is live throughout. Variable 0 is live while there are temporaries that don't overlap,
@@ -45,4 +58,64 @@ fn long_lived_variable(temporaries: Size, chain: Size) {
   expect_quick_answers("long-lived variable", 2 + chain + temporaries, edges)
 }
 
-fn main() { long_lived_variable(500, 100_000) }
+// The numbers decide where the search starts, and which of a node's neighbors are looked at first.
+type Numbering = as_built | reversed | last_node_first | shuffled
+
+fn new_numbers(edit rng: random.Rng, numbering: Numbering, node_count: Size) -> List<Int> {
+  var numbers = List.filled_by(node_count, node => node)
+  match numbering {
+    :as_built => {}
+    :reversed => numbers.reverse()
+    :last_node_first => numbers = numbers[1..] + [0]
+    :shuffled => rng.shuffle(edit numbers)
+  }
+
+  numbers
+}
+
+// A few hubs form a clique, and some of its parts have hundreds of leaves. Each hub is also joined
+// to all of a long band, in which each node is joined to the `width` nodes before it.
+fn hubs_with_bands(edit rng: random.Rng, width: Size, numbering: Numbering) {
+  hub_count = 2 + rng.below(3)
+  var hubs = List.filled_by(hub_count, hub => hub), edges = List<(Int, Int)>()
+  for hub in hubs { edges.append(hubs[..hub].map(other => (other, hub))) }
+
+  var node_count = hub_count
+  for _ in 0..=rng.below(2) {
+    rng.shuffle(edit hubs)
+    part = hubs[..2 + rng.below(hub_count - 1)]
+    for _ in 0..200 + rng.below(200) {
+      edges.append(part.map(hub => (hub, node_count)))
+      node_count += 1
+    }
+  }
+
+  length = 2 * width + 30_000 / width
+  for hub in hubs {
+    // With its first node joined to every hub, few edges can safely be added to a band.
+    edges.append(hubs.filter(other => other != hub).map(other => (other, node_count)))
+    for node in node_count..node_count + length {
+      edges.push((hub, node))
+      for other in max(node_count, node - width)..node { edges.push((other, node)) }
+    }
+
+    node_count += length
+  }
+
+  numbers = new_numbers(edit rng, numbering, node_count)
+  renumbered = edges.map(((a, b)) => (numbers[a], numbers[b]))
+  expect_quick_answers(
+    "{hub_count} bands of width {width}, {numbering.name}",
+    node_count,
+    renumbered,
+  )
+}
+
+fn main() {
+  long_lived_variable(500, 100_000)
+
+  var rng = random.new(1)
+  for width in [1, 10, 800] {
+    for numbering in Numbering.all { hubs_with_bands(edit rng, width, numbering) }
+  }
+}
