@@ -57,18 +57,18 @@ Recognition, cliques, coloring and independent sets take time linear in the grap
 sorting and binary searches. `is_safe_edge` takes a few binary searches for each member of one
 clique, and `safe_partners` asks it about every node.
 
-**`safe_edges` can take quadratic time, even when it lists few edges.** For each node, it tries every
-neighbor of one of that node's neighbors, or every node if it's the first in its piece of the graph.
-Each try costs about as much as `is_safe_edge`, so large cliques slow it further. It's quick on a
-connected graph whose nodes all have few neighbors, and may be slow if some have very many. Take a
-clique of 20 nodes, and m more that are each joined to a different 10 of those. There are only 10m
-safe edges, but listing them took 0.5 s, 1.9 s and 7.7 s for m of 5,000, 10,000 and 20,000. On the
-largest, `safe_partners` took 4 ms for one node. The memory that `safe_edges` takes does go by the
-number of edges that it lists, which is quadratic for a star or a graph in many pieces.
+`safe_edges` usually takes time that goes by the graph's size and the number of edges that it lists.
+That number, and the memory that it takes, is quadratic for a star or a graph in many pieces.
+
+**It can also take quadratic time when it lists few edges,** if many nodes are each joined to a
+different part of one large clique, since it compares those nodes in pairs. Take a clique of 20
+nodes, and m more that are each joined to a different 10 of those. There are only 10m safe edges,
+but listing them took 0.5 s, 2 s and 9 s for m of 5,000, 10,000 and 20,000. On the largest,
+`safe_partners` took 4 ms for one node.
 
 On a graph of a million nodes and ten million edges, numbered at random, one core took about 1 s to
-build it, 2.5 s to recognize it, 0.3 s each for the cliques, the coloring and an independent set, and
-4 s to list its million safe edges, in under 1 GB. test/large_graphs.stet times other shapes too.
+build it, 2 s to recognize it, 0.2 s each for the cliques, the coloring and an independent set, and
+2 s to list its million safe edges, in under 1 GB. test/large_graphs.stet times other shapes too.
 
 ## How far to trust it
 The claims use the definitions in src/definitions.stet.
@@ -106,5 +106,6 @@ nodes. `recognize` also checks a hole before it returns one, and that check is p
   seven nodes.
 - That those three calls panic on a number that isn't a node.
 - What a `BadEdge` or a `WrongWeightCount` holds, and its message.
-- The speeds above, which were only measured. test/large_graphs.stet checks answers on graphs of up
-  to a million nodes, some with a hole deep inside, and prints their times but sets no limit.
+- The speeds above. test/speed.stet fails if an answer takes far longer than its size and its
+  graph's explain, on graphs with hubs and large cliques. test/large_graphs.stet checks answers on
+  graphs of up to a million nodes, some with a hole deep inside, and only prints their times.

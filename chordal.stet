@@ -4,8 +4,9 @@
 pub module
 
 part src/structure, src/ancestors, src/cliques, src/coloring, src/independent_sets
-part src/safe_edges
+part src/safe_edges, src/ends
 part src/lemmas/open_corners
+part src/lemmas/ends
 part src/lemmas/independent_sets
 part src/lemmas/safe_edges
 part src/lemmas/unsafe_edges

@@ -84,14 +84,16 @@ fn Structure.shielded_edges(self) -> List<(Int, Int)> {
   claim every a: Int, b: Int { result.has((a, b)) == (a < b and @has_shield(a, b)) }
 
   // Any order would do, but in the search's order a node's neighbors are still in the cache.
-  var edges = List<(Int, Int)>()
-  for rank, top in @order.nodes {
+  var edges = @edges_shielded_by_children(none)
+  for rank, parent in @order.nodes {
     invariant every (a, b) in edges { a < b and @has_shield(a, b) }
-    invariant every done in 0..@graph.node_count(), a: Int, b: Int {
-      if @order.rank(done) < rank and @is_shield(done, a, b) { edges.has(lower_first(a, b)) }
+    invariant every top: Int, a: Int, b: Int {
+      if @is_shield(top, a, b) and @order.rank(@forest.parents[top] else -1) < rank {
+        edges.has(lower_first(a, b))
+      }
     }
 
-    edges.append(@edges_shielded_by(top))
+    edges.append(@edges_shielded_by_children(parent))
   }
 
   // An edge may have a shield at each end.
@@ -100,31 +102,44 @@ fn Structure.shielded_edges(self) -> List<(Int, Int)> {
   edges
 }
 
-fn Structure.edges_shielded_by(self, top: Int) -> List<(Int, Int)> {
-  require 0 <= top < @graph.node_count()
+// The roots count as the children of none.
+fn Structure.edges_shielded_by_children(self, parent: Int?) -> List<(Int, Int)> {
+  proved require if parent is some(node) { @graph.has_node(node) }
+  claim every (a, b) in result { a < b and @has_shield(a, b) }
+  claim every top: Int, a: Int, b: Int {
+    if @is_shield(top, a, b) and @forest.parents[top] == parent { result.has(lower_first(a, b)) }
+  }
+
+  family = @family_of(parent)
+  tops = family.children_of(parent)
+  var edges = List<(Int, Int)>()
+  for done, top in tops {
+    invariant every (a, b) in edges { a < b and @has_shield(a, b) }
+    invariant every seen in tops[..done], a: Int, b: Int {
+      if @is_shield(seen, a, b) { edges.has(lower_first(a, b)) }
+    }
+
+    edges.append(@edges_shielded_by(family, top))
+  }
+
+  edges
+}
+
+fn Structure.edges_shielded_by(self, family: Family, top: Int) -> List<(Int, Int)> {
+  proved require @graph.has_node(top), @is_family(family, @forest.parents[top])
   claim every (a, b) in result { a < b and (@is_shield(top, a, b) or @is_shield(top, b, a)) }
   claim every a: Int, b: Int {
     if @is_shield(top, a, b) { result.has(lower_first(a, b)) }
   }
 
-  // Both ends are joined to every way out, and the parent is one of those.
-  ends: List<Int> = if @forest.parents[top] is some(parent) {
-    @graph.neighbors(parent)
-  } else {
-    @graph.nodes()
-  }
-
-  prove every node in 0..@graph.node_count() {
-    if @graph.joins_all(node, @forest.earlier[top]) { ends.has(node) }
-  }
-
-  outer_ends = ends.filter(node => @is_outer_end(top, node))
+  // In a large clique, each node has many inner ends and no outer one.
+  outer_ends = @outer_ends(family, top)
   prove every a: Int, b: Int {
     if @is_shield(top, a, b) { outer_ends.has(b) }
   }
 
   if outer_ends.is_empty() { return [] }
-  inner_ends = ends.filter(node => @is_inner_end(top, node))
+  inner_ends = @ends_under(family, top, top)
   prove every a: Int, b: Int {
     if @is_shield(top, a, b) { inner_ends.has(a) }
   }
@@ -182,27 +197,10 @@ fn Structure.shields(self, top: Int, inside: Int, outside: Int) -> Bool {
   require 0 <= inside < @graph.node_count(), 0 <= outside < @graph.node_count()
   claim result == @is_shield(top, inside, outside)
 
-  @is_inner_end(top, inside) and @is_outer_end(top, outside)
-}
-
-fn Structure.is_inner_end(self, top: Int, node: Int) -> Bool {
-  require 0 <= top < @graph.node_count(), 0 <= node < @graph.node_count()
-  claim result == (@lies_under(node, top) and @graph.joins_all(node, @forest.earlier[top]))
-
-  @is_under(node, top) and @forest.earlier[top].all(way_out => @graph.has_edge(node, way_out))
-}
-
-fn Structure.is_outer_end(self, top: Int, node: Int) -> Bool {
-  require 0 <= top < @graph.node_count(), 0 <= node < @graph.node_count()
-  claim result == (not @lies_under(node, top) and @graph.joins_all(node, @forest.earlier[top]))
-
-  proof if @graph.joins(top, node) and not @lies_under(node, top) {
-    leaves_by_a_way_out(self, top, top, node)
-  }
-
-  // The first test rules out the ways out themselves, which would fail the last one only slowly.
-  if @graph.has_edge(top, node) or @is_under(node, top) { return false }
-  @forest.earlier[top].all(way_out => @graph.has_edge(node, way_out))
+  @is_under(inside, top)
+    and not @is_under(outside, top)
+    and @joins_ways_out(inside, top)
+    and @joins_ways_out(outside, top)
 }
 
 spec fn Structure.is_shield(self, top: Int, inside: Int, outside: Int) -> Bool {
