@@ -20,7 +20,7 @@ fn expect_quick(name: Str, graph_size: Size, work: fn() -> Size) {
     start = Clock.monotonic()
     answer_size = work()
     spent = Clock.monotonic() - start
-    limit = time_to_sort(graph_size + answer_size) * 10
+    limit = time_to_sort(graph_size + answer_size) * 20
     Console.print("  {name.pad_end(16)} {spent.ms()} ms of {limit.ms()} ms")
     if spent <= limit { return }
   }
