@@ -75,6 +75,8 @@ The claims use the definitions in src/definitions.stet.
 
 **Proved,** for every graph and all weights:
 - A graph has exactly the edges that it was given, and only a bad edge is refused.
+- A `BadEdge` holds one of your edges that has the fault it names, and a `WrongWeightCount` holds
+  the two counts.
 - `recognize` always reaches a verdict, and it's the right one. A refusal shows a loop of at least
   four different nodes with no edge across it, and a graph that's accepted has no such loop.
 - The search that `recognize` runs is lexicographic: the first visited node to be joined to just one
@@ -105,7 +107,7 @@ nodes. `recognize` also checks a hole before it returns one, and that check is p
   every graph of up to six nodes, and the numbers of graphs accepted with the published ones, up to
   seven nodes.
 - That those three calls panic on a number that isn't a node.
-- What a `BadEdge` or a `WrongWeightCount` holds, and its message.
+- The messages of `BadEdge` and `WrongWeightCount`.
 - The speeds above. test/speed.stet fails if an answer takes far longer than its size and its
   graph's explain, on graphs with hubs and large cliques. test/large_graphs.stet checks answers on
   graphs of up to a million nodes, some with a hole deep inside, and only prints their times.

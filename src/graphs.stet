@@ -24,6 +24,11 @@ BadEdge is Shown {
 // An edge may be given in either direction, and more than once.
 pub fn Graph.new(node_count: Size, edges: [(Int, Int)]) -> Graph fails BadEdge {
   claim succeeds == every (a, b) in edges { 0 <= a < node_count and 0 <= b < node_count and a != b }
+  claim if fails :unknown_node(a, b) {
+    edges.has((a, b)) and not (0 <= a < node_count and 0 <= b < node_count)
+  }
+
+  claim if fails :self_loop(node) { edges.has((node, node)) }
   claim if succeeds { result.node_count() == node_count }
   claim if succeeds {
     every a: Int, b: Int {
@@ -59,6 +64,8 @@ pub fn Graph.new(node_count: Size, edges: [(Int, Int)]) -> Graph fails BadEdge {
 // Returns this graph with an edge added, unless it has that edge already.
 pub fn Graph.with_edge(self, a: Int, b: Int) -> Graph fails BadEdge {
   claim succeeds == (@has_node(a) and @has_node(b) and a != b)
+  claim if fails :unknown_node(x, y) { x == a and y == b and not (@has_node(a) and @has_node(b)) }
+  claim if fails :self_loop(node) { node == a == b }
   claim if succeeds { result.adds_edge(self, a, b) }
   claim never panics
   claim terminates

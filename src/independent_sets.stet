@@ -22,6 +22,10 @@ WrongWeightCount is Shown {
 pub fn Structure.heaviest_independent_set(self, weights: [Int]) -> IndependentSet
     fails WrongWeightCount {
   claim fails == (weights.size != @graph.node_count())
+  claim if fails WrongWeightCount { node_count, weight_count } {
+    node_count == @graph.node_count() and weight_count == weights.size
+  }
+
   claim if succeeds {
     @graph.is_independent(result.nodes) and is_rising(result.nodes)
   }

@@ -34,8 +34,8 @@ test "each node needs one weight" {
   count = each(0, 2, 4)
   expect path().heaviest_independent_set(List.filled(count, 1)) fails WrongWeightCount {
     node_count: 3,
-    ..,
-  }
+    weight_count,
+  } and weight_count == count
 }
 
 test "on every small chordal graph, no subset is heavier or larger" {
