@@ -68,7 +68,7 @@ fn Structure.ends_under(self, family: Family, top: Int, start: Int) -> List<Int>
     result.has(node) == (@is_end(top, node) and @lies_under(node, start))
   }
 
-  proof if not @is_end(top, start) { no_end_is_under(self, top, start, start) }
+  proof if not @is_end(top, start) { no_end_is_under(self, top, start) }
   if not @joins_ways_out(start, top) { return [] }
 
   var ends = List<Int>(), level: List<Int> = [start]

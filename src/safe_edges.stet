@@ -114,7 +114,6 @@ fn Structure.edges_shielded_by_children(self, parent: Int?) -> List<(Int, Int)> 
   tops = family.children_of(parent)
   var edges = List<(Int, Int)>()
   for done, top in tops {
-    invariant every (a, b) in edges { a < b and @has_shield(a, b) }
     invariant every seen in tops[..done], a: Int, b: Int {
       if @is_shield(seen, a, b) { edges.has(lower_first(a, b)) }
     }
@@ -132,19 +131,11 @@ fn Structure.edges_shielded_by(self, family: Family, top: Int) -> List<(Int, Int
     if @is_shield(top, a, b) { result.has(lower_first(a, b)) }
   }
 
-  // In a large clique, each node has many inner ends and no outer one.
+  // The outer ends come first, since a node of a large clique may have none, and many inner ones.
   outer_ends = @outer_ends(family, top)
-  prove every a: Int, b: Int {
-    if @is_shield(top, a, b) { outer_ends.has(b) }
-  }
-
   if outer_ends.is_empty() { return [] }
   inner_ends = @ends_under(family, top, top)
-  prove every a: Int, b: Int {
-    if @is_shield(top, a, b) { inner_ends.has(a) }
-  }
 
-  prove every a in inner_ends, b in outer_ends { @is_shield(top, a, b) }
   all_pairs(inner_ends, outer_ends)
 }
 

@@ -15,17 +15,12 @@ proof fn ends_reach_up(structure: Structure, top: Int, start: Int, above: Int, n
   }
 }
 
-proof fn no_end_is_under(structure: Structure, top: Int, start: Int, above: Int) {
-  require structure.are_siblings(top, start), structure.lies_under(above, start)
-  require not structure.is_end(top, above)
+proof fn no_end_is_under(structure: Structure, top: Int, start: Int) {
+  require structure.are_siblings(top, start), not structure.is_end(top, start)
   claim every node: Int {
-    not (structure.is_end(top, node) and structure.lies_under(node, above))
-  }
-
-  prove every node: Int {
-    if structure.is_end(top, node) and structure.lies_under(node, above) { false }
+    if structure.lies_under(node, start) { not structure.is_end(top, node) }
   } by {
-    ends_reach_up(structure, top, start, above, node)
+    if structure.is_end(top, node) { ends_reach_up(structure, top, start, start, node) }
   }
 }
 
@@ -52,6 +47,8 @@ proof fn next_level_covers(structure: Structure, top: Int, start: Int, level: [I
   } by {
     child = branch_to(structure, above, node)
     ends_reach_up(structure, top, start, child, node)
+
+    // The child on the way down to an end is one too, so the walk takes it.
     prove next.has(child)
   }
 }
@@ -63,7 +60,6 @@ proof fn siblings_are_apart(structure: Structure, a: Int, b: Int) {
   } by {
     if structure.lies_under(node, a) and structure.lies_under(node, b) {
       ancestors_form_a_line(structure.forest, structure.order, node, a, b)
-      ancestors_form_a_line(structure.forest, structure.order, node, b, a)
     }
   }
 }
