@@ -50,7 +50,8 @@ demo/main.stet is a longer example, which gives registers to a program's variabl
 call `recognize` on the new graph and ask again.
 
 `neighbors`, `is_safe_edge` and `safe_partners` panic if they're given a number that isn't a node, as
-a list does with a bad index.
+a list does with a bad index. `Graph` panics on a negative count, and takes memory for every node, so
+check a count that comes from outside.
 
 ## Speed
 Recognition, cliques, coloring and independent sets take time linear in the graph's size, apart from
@@ -93,7 +94,8 @@ The claims use the definitions in src/definitions.stet.
   heavier (or, for the largest, larger).
 - A missing edge is called safe if and only if the graph is still chordal with it, whether you ask
   about one edge or list them.
-- Every call in the table above ends, and without a panic, given nodes that exist.
+- Every call in the table above ends, and without a panic, given nodes that exist and a count that
+  isn't negative.
 
 **Where the proofs stop.** They assume that memory doesn't run out, and that Stet's standard library
 keeps its own claims. They show that a call ends, but not how soon. They don't say which hole you're
