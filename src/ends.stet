@@ -49,6 +49,8 @@ fn Structure.outer_ends(self, family: Family, top: Int) -> List<Int> {
   }
 
   if @forest.parents[top] is some(parent) {
+    // Each of them is an end, unless it's a way out itself.
+    proof ends_above(self, top, parent)
     ends.append(@forest.earlier[parent].filter(node => not @graph.has_edge(top, node)))
   }
 

@@ -64,6 +64,20 @@ proof fn siblings_are_apart(structure: Structure, a: Int, b: Int) {
   }
 }
 
+// A parent's earlier neighbors are in a clique with all of its child's ways out.
+proof fn ends_above(structure: Structure, top: Int, parent: Int) {
+  require structure.graph.has_node(top), structure.forest.parents[top] == parent
+  claim every node in structure.forest.earlier[parent] {
+    if not structure.graph.joins(top, node) {
+      structure.is_end(top, node) and not structure.lies_under(node, top)
+    }
+  }
+
+  earlier = structure.forest.earlier
+  prove every way_out in earlier[top] { way_out == parent or earlier[parent].has(way_out) }
+  prove structure.graph.is_clique(earlier[parent])
+}
+
 proof fn end_is_above_or_beside(structure: Structure, top: Int, node: Int) {
   require structure.is_end(top, node)
   claim (structure.forest.parents[top] is some(parent)
