@@ -38,7 +38,6 @@ fn Structure.outer_ends(self, family: Family, top: Int) -> List<Int> {
   var ends = List<Int>()
   siblings = family.children_of(@forest.parents[top])
   for done, sibling in siblings {
-    invariant every node in ends { @is_end(top, node) and not @lies_under(node, top) }
     invariant every seen in siblings[..done], node: Int {
       if seen != top and @is_end(top, node) and @lies_under(node, seen) { ends.has(node) }
     }

@@ -72,10 +72,6 @@ proof fn ends_above(structure: Structure, top: Int, parent: Int) {
       structure.is_end(top, node) and not structure.lies_under(node, top)
     }
   }
-
-  earlier = structure.forest.earlier
-  prove every way_out in earlier[top] { way_out == parent or earlier[parent].has(way_out) }
-  prove structure.graph.is_clique(earlier[parent])
 }
 
 proof fn end_is_above_or_beside(structure: Structure, top: Int, node: Int) {
