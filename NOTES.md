@@ -4,6 +4,10 @@
 - Is a list of safe edges safe all at once? We take each edge on its own: two safe edges may close
   a loop together, so a caller adds one and asks again.
 - What is a weight? We take any `Int`, since sums of floats would make "heaviest" inexact.
+- Must listing all safe edges be quick on every graph? We take it that it needn't, and README.md
+  gives a shape that takes quadratic time. There the job is to find which of many sets contain
+  another, and we know of no general method that's much faster. Comparing the sets' sizes first, or
+  keeping them as bits, would help some such graphs, for more code and proof.
 
 ## Rules that must always hold
 1. If my graph is refused, I'm shown a loop of at least four of its nodes with no edge across it.

@@ -58,8 +58,9 @@ Recognition, cliques, coloring and independent sets take time linear in the grap
 sorting and binary searches. `is_safe_edge` takes a few binary searches for each member of one
 clique, and `safe_partners` asks it about every node.
 
-`safe_edges` usually takes time that goes by the graph's size and the number of edges that it lists.
-That number, and the memory that it takes, is quadratic for a star or a graph in many pieces.
+`safe_edges` usually takes time that goes by the graph's size and the number of edges that it lists,
+with each edge costing more where cliques are large. A star, or a graph in many pieces, has a
+quadratic number of them, which takes that much memory too.
 
 **It can also take quadratic time when it lists few edges,** if many nodes are each joined to a
 different part of one large clique, since it compares those nodes in pairs. Take a clique of 20
@@ -110,6 +111,6 @@ nodes. `recognize` also checks a hole before it returns one, and that check is p
   seven nodes.
 - That those three calls panic on a number that isn't a node.
 - The messages of `BadEdge` and `WrongWeightCount`.
-- The speeds above. test/speed.stet fails if an answer takes far longer than its size and its
-  graph's explain, on graphs with hubs and large cliques. test/large_graphs.stet checks answers on
-  graphs of up to a million nodes, some with a hole deep inside, and only prints their times.
+- The speeds above. test/speed.stet sets time limits on chordal graphs with hubs and large cliques.
+  test/large_graphs.stet checks answers on graphs of up to a million nodes, some with a hole deep
+  inside, and only prints their times.
