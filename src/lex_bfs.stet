@@ -40,14 +40,14 @@ pub spec fn Order.is_lexicographic(self, graph: Graph, visited: Int) -> Bool {
   }
 }
 
-fn Order.new(node_count: Size) -> Order {
+pub fn Order.new(node_count: Size) -> Order {
   claim result.nodes.size == node_count
 
   Order { nodes: List.filled_by(node_count, i => i), ranks: List.filled_by(node_count, i => i) }
 }
 
 // Gives a node a new rank, and gives its old one to the node that was there.
-fn Order.move(edit self, node: Int, rank: Int) {
+pub fn Order.move(edit self, node: Int, rank: Int) {
   claim @nodes.size == old @nodes.size
 
   displaced = @nodes[rank]

@@ -59,3 +59,21 @@ pub fn heaviest_weight(graph: Graph, weights: [Int]) -> i128 {
   independent = subsets(graph).filter(nodes => is_independent(graph, nodes))
   independent.map(nodes => weight_of(nodes, weights)).max() else panic("the empty set is one")
 }
+
+// Joins every two remaining neighbors of each node in turn. Returns the edges that this adds, in
+// rising order and with their lower nodes first.
+pub fn fill_of_order(graph: Graph, order: [Int]) -> List<(Int, Int)> {
+  var joined = all_nodes(graph).map(a => all_nodes(graph).map(b => graph.has_edge(a, b)))
+  var fill = List<(Int, Int)>()
+  for at, node in order {
+    beside = order[at + 1..].filter(other => joined[node][other])
+    for a in beside {
+      for b in beside {
+        if a < b and not joined[a][b] { fill.push((a, b)) }
+        joined[a][b] = a != b
+      }
+    }
+  }
+
+  fill.sorted()
+}

@@ -94,3 +94,15 @@ pub fn each_small_structure<E>(max_nodes: Size, visit: fn(Structure) fails E) fa
     if recognize(graph) is :chordal(structure) { visit(structure) }
   })
 }
+
+// Each node has a few neighbors, so there are long holes, and often several pieces.
+pub fn random_sparse_graph(edit rng: random.Rng, node_count: Size) -> Graph {
+  degree = 1 + rng.below(5)
+  graph_of(node_count, pairs(node_count).filter(_ => rng.below(node_count) < degree))
+}
+
+pub fn random_order(edit rng: random.Rng, graph: Graph) -> List<Int> {
+  var order = graph.nodes()
+  rng.shuffle(edit order)
+  order
+}

@@ -1,0 +1,17 @@
+// Edges that are kept as the cliques that cover them, so that joining every two of k nodes takes k
+// steps and not k squared.
+
+// A clique's id is its place in `cliques`, and one that's dropped stays there with no nodes.
+// `ids_at[node]` has each clique that the node was ever in. All of these lists are in rising order.
+pub type Cover { pub readonly cliques: List<List<Int>>, pub readonly ids_at: List<List<Int>> }
+
+pub fn Cover.new(node_count: Size) -> Cover {
+  Cover { cliques: [], ids_at: List.filled(node_count, List<Int>()) }
+}
+
+pub fn Cover.add(edit self, take clique: List<Int>) {
+  for node in clique { @ids_at[node].push(@cliques.size) }
+  @cliques.push(clique)
+}
+
+pub fn Cover.drop(edit self, id: Int) { @cliques[id] = [] }
