@@ -4,13 +4,14 @@
 pub module
 
 part src/structure, src/ancestors, src/cliques, src/coloring, src/independent_sets
-part src/safe_edges, src/ends
+part src/safe_edges, src/ends, src/completion
 part src/lemmas/open_corners
 part src/lemmas/ends
 part src/lemmas/independent_sets
 part src/lemmas/safe_edges
 part src/lemmas/unsafe_edges
 
+import ./src/elimination { Elimination }
 import ./src/graphs { is_rising, is_subset }
 import ./src/holes { Corner }
 import ./src/lex_bfs { Order }

@@ -1,6 +1,8 @@
 // Edges that are kept as the cliques that cover them, so that joining every two of k nodes takes k
 // steps and not k squared.
 
+import ./graphs { has_sorted }
+
 // A clique's id is its place in `cliques`, and one that's dropped stays there with no nodes.
 // `ids_at[node]` has each clique that the node was ever in. All of these lists are in rising order.
 pub type Cover { pub readonly cliques: List<List<Int>>, pub readonly ids_at: List<List<Int>> }
@@ -15,3 +17,13 @@ pub fn Cover.add(edit self, take clique: List<Int>) {
 }
 
 pub fn Cover.drop(edit self, id: Int) { @cliques[id] = [] }
+
+// Whether one clique has all of these nodes, of which there's at least one.
+pub fn Cover.holds(self, nodes: [Int]) -> Bool {
+  rarest = nodes.min_by(node => @ids_at[node].size) else panic("there's a node")
+  for id in reverse @ids_at[rarest] {
+    if nodes.all(node => has_sorted(@cliques[id], node)) { return true }
+  }
+
+  false
+}

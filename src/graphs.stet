@@ -126,7 +126,11 @@ pub fn Graph.has_edge(self, a: Int, b: Int) -> Bool {
   claim terminates
 
   row = @adjacent.get(a) else return false
-  row.get(row.partition_point(other => other < b)) == b
+  has_sorted(row, b)
+}
+
+pub fn has_sorted(nodes: [Int], node: Int) -> Bool {
+  nodes.get(nodes.partition_point(other => other < node)) == node
 }
 
 // A graph keeps no trace of how its edges were given, so no answer can depend on that.

@@ -106,3 +106,8 @@ pub fn random_order(edit rng: random.Rng, graph: Graph) -> List<Int> {
   rng.shuffle(edit order)
   order
 }
+
+// The nodes from `first` on, each joined to the next, and the last to the first.
+pub fn ring(first: Int, length: Size) -> List<(Int, Int)> {
+  List.filled_by(length, at => (first + at, first + (at + 1) % length))
+}
