@@ -3,6 +3,7 @@
 part of chordal
 
 import ./thinning
+import ./min_degree
 
 // The fill is the edges that were added, in rising order and with their lower nodes first. The
 // structure is that of the graph with those edges in it.
@@ -23,6 +24,12 @@ BadOrder is Shown {
       :repeated_node(node) => "the order has node {node} more than once"
     }
   }
+}
+
+// Completes a graph with little fill, though not always the least possible.
+pub fn complete(graph: Graph) -> Completion {
+  if recognize(graph) is :chordal(structure) { return Completion { fill: [], structure } }
+  without_waste(graph, min_degree.eliminate_all(graph))
 }
 
 // Completes a graph with only edges that eliminating its nodes in this order would add. The order

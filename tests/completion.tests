@@ -1,9 +1,9 @@
-import chordal { BadOrder, Completion, Graph, complete_in_order, recognize }
+import chordal { BadOrder, Completion, Graph, complete, complete_in_order, recognize }
 import random
 import ./model { fill_of_order }
 import ./samples {
-  each_small_graph, edges_of, graph_of, random_graph, random_order, random_sparse_graph, ring,
-  structure_of,
+  each_small_graph, edges_of, graph_of, pairs, random_graph, random_order, random_sparse_graph,
+  ring, structure_of,
 }
 
 // Checks what holds of every completion, by trying each fill edge and by the model of elimination.
@@ -50,12 +50,19 @@ test "the order is kept to, even if another would add less" {
   expect complete_in_order(graph, [2, 3, 4, 0, 1]).fill == [(0, 1)]
 }
 
+test "two cliques on a path need no fill, and a separate square needs one edge" {
+  cliques = pairs(4) + pairs(4).map(((a, b)) => (a + 5, b + 5))
+  fill = complete(Graph(13, cliques + [(3, 4), (4, 5)] + ring(9, 4))).fill
+  expect fill == [(9, 11)] or fill == [(10, 12)]
+}
+
 test "a star gets no fill, even if its hub is to go first" {
   star = Graph(4, [(0, 1), (0, 2), (0, 3)])
-  completion = complete_in_order(star, [0, 1, 2, 3])
-  expect completion.fill == []
-  expect completion.structure.elimination_order() == structure_of(star).elimination_order()
-  expect edges_of(completion.structure.graph) == edges_of(star)
+  for completion in [complete(star), complete_in_order(star, [0, 1, 2, 3])] {
+    expect completion.fill == []
+    expect completion.structure.elimination_order() == structure_of(star).elimination_order()
+    expect edges_of(completion.structure.graph) == edges_of(star)
+  }
 }
 
 test "a graph with no nodes gets no fill" { expect complete_in_order(Graph(0, []), []).fill == [] }
@@ -82,14 +89,19 @@ test "a refusal says what's wrong with the order" {
   expect "{BadOrder.repeated_node(1)}" == "the order has node 1 more than once"
 }
 
+test "every small graph is completed" {
+  each_small_graph(6, graph => expect_completes(graph, complete(graph)))
+}
+
 // Each graph comes under every numbering, so one order stands for them all.
 test "every small graph is completed within its order" {
   each_small_graph(6, graph => expect_completes_in_order(graph, graph.nodes()))
 }
 
-test "larger graphs are completed within any order" (seed: u32) {
+test "larger graphs are completed, with no order and within any" (seed: u32) {
   var rng = random.new(seed)
   for graph in [random_graph(edit rng, 14), random_sparse_graph(edit rng, 30)] {
+    expect_completes(graph, complete(graph))
     expect_completes_in_order(graph, random_order(edit rng, graph))
   }
 }

@@ -1,6 +1,6 @@
 // A graph gets the same answers however its edges were given.
 
-import chordal { Graph, recognize }
+import chordal { Graph, complete, complete_in_order, recognize }
 import random
 import ./samples { edges_of, graph_of, random_chordal_graph, random_graph }
 
@@ -19,6 +19,8 @@ fn scrambled(edit rng: random.Rng, edges: [(Int, Int)]) -> List<(Int, Int)> {
 
 fn expect_same_answers(this: Graph, that: Graph, weights: [Int]) {
   expect this.nodes().all(node => this.neighbors(node) == that.neighbors(node))
+  expect complete(this).fill == complete(that).fill
+  expect complete_in_order(this, this.nodes()).fill == complete_in_order(that, this.nodes()).fill
   match recognize(this) {
     :hole(nodes) => { expect recognize(that) is :hole(other) and other == nodes }
     :chordal(first) => {

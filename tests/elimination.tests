@@ -1,6 +1,7 @@
 import chordal { Graph }
 import random
 import ../src/elimination { Elimination }
+import ../src/min_degree
 import ./model { fill_of_order }
 import ./samples { edges_of, graph_of, random_order, random_sparse_graph }
 
@@ -24,4 +25,20 @@ test "a node has the model's neighbors when it goes, whenever it was updated bef
   }
 
   expect elimination.order.nodes == order
+}
+
+test "the node that goes next is the lowest of those with the fewest neighbors" (seed: u32) {
+  var rng = random.new(seed)
+  graph = random_sparse_graph(edit rng, 30)
+  order = min_degree.eliminate_all(graph).order.nodes
+
+  var neighbors = graph.nodes().map(node => Set.of(graph.neighbors(node)))
+  for at, node in order {
+    expect order[at..].min_by(other => (neighbors[other].size, other)) == node
+    beside = neighbors[node].keys()
+    for other in beside {
+      neighbors[other].extend(beside)
+      neighbors[other].retain(kept => kept != node and kept != other)
+    }
+  }
 }
