@@ -15,6 +15,9 @@ import ./src/elimination { Elimination }
 import ./src/graphs { is_rising, is_subset }
 import ./src/holes { Corner }
 import ./src/lex_bfs { Order }
+import ./src/min_degree
+import ./src/order_fill { OrderFill }
+import ./src/thinning
 
 pub type Graph = graphs.Graph
 pub type BadEdge = graphs.BadEdge

@@ -2,9 +2,6 @@
 
 part of chordal
 
-import ./thinning
-import ./min_degree
-
 // The fill is the edges that were added, in rising order and with their lower nodes first. The
 // structure is that of the graph with those edges in it.
 pub data Completion { fill: List<(Int, Int)>, structure: Structure }
@@ -37,10 +34,7 @@ pub fn complete(graph: Graph) -> Completion {
 pub fn complete_in_order(graph: Graph, order: [Int]) -> Completion fails BadOrder {
   checked = check_order(graph.node_count(), order)
   if recognize(graph) is :chordal(structure) { return Completion { fill: [], structure } }
-
-  var elimination = Elimination(graph)
-  for node in checked.nodes { elimination.eliminate(node) }
-  without_waste(graph, elimination)
+  without_waste(graph, min_degree.eliminate_within(graph, OrderFill(graph, checked)))
 }
 
 fn check_order(node_count: Size, entries: [Int]) -> Order fails BadOrder {

@@ -2,6 +2,7 @@
 
 import ./elimination { Elimination }
 import ./graphs { Graph }
+import ./order_fill { OrderFill }
 
 // Always eliminates a node of the least degree, and of those the lowest.
 pub fn eliminate_all(graph: Graph) -> Elimination {
@@ -10,6 +11,26 @@ pub fn eliminate_all(graph: Graph) -> Elimination {
     node = queue.pop(edit elimination) else panic("each remaining node is in the queue")
     elimination.eliminate(node)
     queue.requeue(elimination.rows[node])
+  }
+
+  elimination
+}
+
+// Adds only edges that the given order would. A node of low degree may go ahead of its turn if it
+// keeps to those, which saves making most of a poor order's waste just to take it out again.
+pub fn eliminate_within(graph: Graph, allowed: OrderFill) -> Elimination {
+  var elimination = Elimination(graph), queue = Queue(graph.node_count())
+  for due in allowed.order.nodes {
+    queue.push(due, 0, is_exact: false)
+    while elimination.remains(due) {
+      node = queue.pop(edit elimination) else due
+      if node == due or allowed.is_clique(elimination.rows[node]) {
+        elimination.eliminate(node)
+        queue.requeue(elimination.rows[node])
+      } else {
+        queue.set_aside(node)
+      }
+    }
   }
 
   elimination
@@ -53,3 +74,7 @@ fn Queue.requeue(edit self, neighbors: [Int]) {
     @push(node, max(@keys[node], neighbors.size) - 1, is_exact: false)
   }
 }
+
+// The node comes back when a neighbor goes, but with a key that's too high. Otherwise each node on
+// a wide front would be tried again after every elimination.
+fn Queue.set_aside(edit self, node: Int) { @keys[node] *= 2 }
