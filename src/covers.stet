@@ -18,12 +18,14 @@ pub fn Cover.add(edit self, take clique: List<Int>) {
 
 pub fn Cover.drop(edit self, id: Int) { @cliques[id] = [] }
 
-// Whether one clique has all of these nodes, of which there's at least one.
-pub fn Cover.holds(self, nodes: [Int]) -> Bool {
+// Returns a clique that has all of these nodes, of which there's at least one.
+pub fn Cover.holder(self, nodes: [Int]) -> Int? {
   rarest = nodes.min_by(node => @ids_at[node].size) else panic("there's a node")
   for id in reverse @ids_at[rarest] {
-    if nodes.all(node => has_sorted(@cliques[id], node)) { return true }
+    if @cliques[id].size >= nodes.size and nodes.all(node => has_sorted(@cliques[id], node)) {
+      return id
+    }
   }
 
-  false
+  none
 }
