@@ -8,7 +8,8 @@ import ./order_fill { OrderFill }
 pub fn eliminate_all(graph: Graph) -> Elimination {
   var elimination = Elimination(graph), queue = Queue(graph.node_count())
   for _ in 0..graph.node_count() {
-    node = queue.pop(edit elimination) else panic("each remaining node is in the queue")
+    node = queue.pop(edit elimination, max_degree: Int.max_value())
+      else panic("each remaining node is in the queue")
     elimination.eliminate(node)
     queue.requeue(elimination.rows[node])
   }
@@ -21,14 +22,18 @@ pub fn eliminate_all(graph: Graph) -> Elimination {
 pub fn eliminate_within(graph: Graph, allowed: OrderFill) -> Elimination {
   var elimination = Elimination(graph), queue = Queue(graph.node_count())
   for due in allowed.order.nodes {
-    queue.push(due, 0, is_exact: false)
+    if not elimination.remains(due) { continue }
+    elimination.update(due)
+
+    // Without this margin, each node on a mesh's wide front would be tried after every elimination.
+    max_degree = elimination.rows[due].size * 7 / 8
     while elimination.remains(due) {
-      node = queue.pop(edit elimination) else due
+      node = queue.pop(edit elimination, max_degree) else due
+
+      // A node that can't go yet comes back to the queue when one of its neighbors goes.
       if node == due or allowed.is_clique(elimination.rows[node]) {
         elimination.eliminate(node)
         queue.requeue(elimination.rows[node])
-      } else {
-        queue.set_aside(node)
       }
     }
   }
@@ -57,8 +62,10 @@ fn Queue.push(edit self, node: Int, key: Int, is_exact: Bool) {
   @is_exact[node] = is_exact
 }
 
-fn Queue.pop(edit self, edit elimination: Elimination) -> Int? {
-  while @entries.pop((a, b) => a < b) is some((key, node)) {
+// Takes out a node of the least degree, unless that's over `max_degree`, and updates its row.
+fn Queue.pop(edit self, edit elimination: Elimination, max_degree: Int) -> Int? {
+  while @entries.peek() is some((key, node)) and key <= max_degree {
+    @entries.pop((a, b) => a < b)
     if key != @keys[node] or not elimination.remains(node) { continue }
     if @is_exact[node] { return node }
     elimination.update(node)
@@ -74,7 +81,3 @@ fn Queue.requeue(edit self, neighbors: [Int]) {
     @push(node, max(@keys[node], neighbors.size) - 1, is_exact: false)
   }
 }
-
-// The node comes back when a neighbor goes, but with a key that's too high. Otherwise each node on
-// a wide front would be tried again after every elimination.
-fn Queue.set_aside(edit self, node: Int) { @keys[node] *= 2 }
