@@ -1,0 +1,142 @@
+// Completes large graphs, and fails if one gets too much fill or takes too long.
+
+import chordal { Completion, Graph, complete, complete_in_order, recognize }
+import random
+
+type Edges = List<(Int, Int)>
+
+// Each node is joined to those beside it, in every direction. They're numbered row by row.
+fn mesh(side: Size, dimensions: Size) -> Edges {
+  var edges = Edges()
+  for axis in 0..dimensions {
+    step = side.pow(axis)
+    for node in 0..side.pow(dimensions) {
+      if (node / step) % side > 0 { edges.push((node - step, node)) }
+    }
+  }
+
+  edges
+}
+
+fn ring(first: Int, length: Size) -> Edges {
+  List.filled_by(length, at => (first + at, first + (at + 1) % length))
+}
+
+fn spokes(hub: Int, count: Size, gap: Size = 1) -> Edges {
+  List.filled_by(count, at => (hub, at * gap))
+}
+
+// Each node is joined to the `width` nodes before it.
+fn band(node_count: Size, width: Size) -> Edges {
+  var edges = Edges()
+  for node in 0..node_count {
+    for other in max(0, node - width)..node { edges.push((other, node)) }
+  }
+
+  edges
+}
+
+fn graph_of(edges: Edges) -> Graph {
+  highest = edges.map(((a, b)) => max(a, b)).max() else panic("it has edges")
+  Graph(highest + 1, edges) catch e { panic("{e}") }
+}
+
+fn random_order(graph: Graph) -> List<Int> {
+  var rng = random.new(1), order = graph.nodes()
+  rng.shuffle(edit order)
+  order
+}
+
+fn renumbered(edges: Edges) -> Graph {
+  numbers = random_order(graph_of(edges))
+  graph_of(edges.map(((a, b)) => (numbers[a], numbers[b])))
+}
+
+// Returns the size of the fill. The work gets three tries, in case the machine stalls.
+fn fill_size(name: Str, work: fn() -> Completion) -> Size {
+  for _ in 0..3 {
+    start = Clock.monotonic()
+    size = work().fill.size
+    spent = Clock.monotonic() - start
+    Console.print("{name}: {size.with_commas()} fill edges in {spent.ms()} ms")
+    if spent < 10s { return size }
+  }
+
+  panic("{name} took too long")
+}
+
+fn own_fill(name: Str, graph: Graph) -> Size { fill_size(name, () => complete(graph)) }
+
+fn fill_within(name: Str, graph: Graph, order: [Int]) -> Size {
+  fill_size(name, () => complete_in_order(graph, order) catch e { panic("{e}") })
+}
+
+fn check(is_right: Bool) {
+  if not is_right { panic("the last fill has the wrong size") }
+}
+
+fn complete_grid(side: Size, max_fill: Size) {
+  check(own_fill("grid of {side}", graph_of(mesh(side, 2))) <= max_fill)
+  check(own_fill("grid of {side}, renumbered", renumbered(mesh(side, 2))) <= max_fill)
+}
+
+// Row by row, each node after the first row ends up joined to the `side` nodes before it.
+fn complete_grid_by_rows(side: Size) {
+  grid = graph_of(mesh(side, 2))
+  check(fill_within("grid of {side}, row by row", grid, grid.nodes()) < (side - 1).pow(3))
+}
+
+// Every minimal fill of these shapes has the same size. A hub is the last node, so the backward
+// order would join every two of its neighbors.
+fn complete_every_way(name: Str, edges: Edges, size: Size) {
+  graph = graph_of(edges)
+  check(own_fill(name, graph) == size)
+  check(own_fill("{name}, renumbered", renumbered(edges)) == size)
+  check(fill_within("{name}, in order", graph, graph.nodes()) == size)
+  check(fill_within("{name}, backward", graph, graph.nodes().reversed()) == size)
+  check(fill_within("{name}, in a random order", graph, random_order(graph)) == size)
+}
+
+// Two hubs have few neighbors left once those between them have gone, and are on a long ring.
+fn complete_spent_hubs(count: Size) {
+  edges = spokes(count, count) + spokes(count + 1, count) + ring(count, count)
+  check(own_fill("hubs on a ring", graph_of(edges)) == count - 3)
+}
+
+fn expect_as_quick_as_recognizing(graph: Graph) {
+  for _ in 0..3 {
+    start = Clock.monotonic()
+    if recognize(copy graph) is :hole(_) { panic("it's chordal") }
+    recognized = Clock.monotonic()
+    check(own_fill("chordal band", graph) == 0)
+    Console.print("  recognizing it took {(recognized - start).ms()} ms")
+    if Clock.monotonic() - recognized < (recognized - start) * 2 { return }
+  }
+
+  panic("a chordal graph took too long")
+}
+
+fn main() {
+  complete_grid(30, 10_000)
+  complete_grid(200, 1_500_000)
+  complete_grid_by_rows(30)
+  complete_grid_by_rows(150)
+  grid = graph_of(mesh(200, 2))
+  _ = fill_within("grid of 200, in a random order", grid, random_order(grid))
+  _ = own_fill("cube of 25", graph_of(mesh(25, 3)))
+
+  length = 100_000
+  complete_every_way("ring", ring(0, length), length - 3)
+  complete_every_way("wheel", ring(0, length) + spokes(length, length), length - 3)
+  complete_every_way("star with a square", ring(0, 4) + spokes(length, length / 4, gap: 4), 1)
+
+  // Eliminating the path's middle makes waste, each edge of which hides the next.
+  squares = ring(0, 4) + ring(length - 4, 4)
+  complete_every_way("path between squares", band(length, 1) + squares, 2)
+
+  few_spokes = graph_of(ring(0, length) + spokes(length, length / 10, gap: 10))
+  _ = own_fill("wheel with few spokes", few_spokes)
+  _ = fill_within("wheel with few spokes, backward", few_spokes, few_spokes.nodes().reversed())
+  complete_spent_hubs(length)
+  expect_as_quick_as_recognizing(renumbered(band(10_000, 200)))
+}
