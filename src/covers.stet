@@ -1,31 +1,79 @@
 // Edges that are kept as the cliques that cover them, so that joining every two of k nodes takes k
 // steps and not k squared.
 
-import ./graphs { has_sorted }
+import ./graphs { has_sorted, is_rising, is_subset }
 
 // A clique's id is its place in `cliques`, and one that's dropped stays there with no nodes.
-// `ids_at[node]` has each clique that the node was ever in. All of these lists are in rising order.
+// `ids_at[node]` has each clique that the node was ever in.
 pub type Cover { pub readonly cliques: List<List<Int>>, pub readonly ids_at: List<List<Int>> }
+  claim every clique in @cliques { is_rising(clique) }
+  claim every ids in @ids_at { is_rising(ids) }
+  claim every id, clique in @cliques {
+    every node in clique { 0 <= node < @ids_at.size and @ids_at[node].has(id) }
+  }
 
-pub fn Cover.new(node_count: Size) -> Cover {
-  Cover { cliques: [], ids_at: List.filled(node_count, List<Int>()) }
-}
-
-pub fn Cover.add(edit self, take clique: List<Int>) {
-  for node in clique { @ids_at[node].push(@cliques.size) }
-  @cliques.push(clique)
-}
-
-pub fn Cover.drop(edit self, id: Int) { @cliques[id] = [] }
-
-// Returns a clique that has all of these nodes, of which there's at least one.
-pub fn Cover.holder(self, nodes: [Int]) -> Int? {
-  rarest = nodes.min_by(node => @ids_at[node].size) else panic("there's a node")
-  for id in reverse @ids_at[rarest] {
-    if @cliques[id].size >= nodes.size and nodes.all(node => has_sorted(@cliques[id], node)) {
-      return id
+  claim every node, ids in @ids_at {
+    every id in ids {
+      0 <= id < @cliques.size and (@cliques[id].size == 0 or @cliques[id].has(node))
     }
   }
 
+pub fn Cover.new(node_count: Size) -> Cover {
+  claim result.cliques.size == 0 and result.ids_at.size == node_count
+
+  Cover { cliques: [], ids_at: List.filled(node_count, List<Int>()) }
+}
+
+pub fn Cover.add(edit self, clique: [Int]) {
+  proved require is_rising(clique), every node in clique { 0 <= node < @ids_at.size }
+  claim @ids_at.size == old @ids_at.size and @cliques == old @cliques + [clique]
+
+  for done, node in clique {
+    invariant @ids_at.size == old @ids_at.size
+    invariant every other, ids in @ids_at {
+      ids
+        == if clique[..done].has(other) {
+          (old @ids_at)[other] + [@cliques.size]
+        } else {
+          (old @ids_at)[other]
+        }
+    }
+
+    @ids_at[node].push(@cliques.size)
+  }
+
+  @cliques.push(clique)
+}
+
+pub fn Cover.drop(edit self, id: Int) {
+  proved require 0 <= id < @cliques.size
+  claim @ids_at == old @ids_at and @cliques == (old @cliques).with_item_at(id, [])
+
+  @cliques[id] = []
+}
+
+// Returns a clique that has all of these nodes.
+pub fn Cover.holder(self, nodes: [Int]) -> Int? {
+  proved require nodes.size > 0, every node in nodes { 0 <= node < @ids_at.size }
+  claim if result is some(id) { 0 <= id < @cliques.size and is_subset(nodes, @cliques[id]) }
+  claim if result is none { not @holds(nodes) }
+  claim never panics
+
+  rarest = nodes.min_by(node => @ids_at[node].size) else panic("there's a node")
+  for at, id in reverse @ids_at[rarest] {
+    invariant every tried in @ids_at[rarest][at..] { not is_subset(nodes, @cliques[tried]) }
+
+    if nodes.all(node => has_sorted(@cliques[id], node)) { return id }
+  }
+
   none
+}
+
+pub spec fn Cover.holds(self, nodes: [Int]) -> Bool {
+  any clique in @cliques { is_subset(nodes, clique) }
+}
+
+// Whether some clique has both nodes, which may be the same.
+pub spec fn Cover.links(self, a: Int, b: Int) -> Bool {
+  any clique in @cliques { clique.has(a) and clique.has(b) }
 }

@@ -91,7 +91,7 @@ fn add_uniquely(edit nodes: List<Int>, node: Int) {
   sort_uniquely(edit nodes)
 }
 
-fn sort_uniquely(edit nodes: List<Int>) {
+pub fn sort_uniquely(edit nodes: List<Int>) {
   claim is_rising(nodes) and has_same_nodes(nodes, old nodes)
 
   nodes.sort()
@@ -130,6 +130,9 @@ pub fn Graph.has_edge(self, a: Int, b: Int) -> Bool {
 }
 
 pub fn has_sorted(nodes: [Int], node: Int) -> Bool {
+  proved require is_rising(nodes)
+  claim result == nodes.has(node)
+
   nodes.get(nodes.partition_point(other => other < node)) == node
 }
 
@@ -162,6 +165,6 @@ pub spec fn is_rising(nodes: [Int]) -> Bool {
   }
 }
 
-spec fn has_same_nodes(these: [Int], those: [Int]) -> Bool {
+pub spec fn has_same_nodes(these: [Int], those: [Int]) -> Bool {
   is_subset(these, those) and is_subset(those, these)
 }
