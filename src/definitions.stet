@@ -62,3 +62,24 @@ pub spec fn Graph.adds_edge(self, smaller: Graph, a: Int, b: Int) -> Bool {
     @joins(x, y) == (smaller.joins(x, y) or (x == a and y == b) or (x == b and y == a))
   }
 }
+
+// Whether two nodes are joined once the first `count` nodes of the order have been eliminated, or
+// were when the first of the two went.
+pub spec fn Graph.joins_after(self, order: [Int], count: Int, a: Int, b: Int) -> Bool {
+  decreases count
+
+  if not 0 < count <= order.size { return @joins(a, b) }
+  node = order[count - 1]
+  remaining = order[count..]
+  @joins_after(order, count - 1, a, b)
+    or (a != b
+      and remaining.has(a)
+      and remaining.has(b)
+      and @joins_after(order, count - 1, node, a)
+      and @joins_after(order, count - 1, node, b))
+}
+
+// Whether the graph has this edge, or eliminating its nodes in this order adds it.
+pub spec fn Graph.joins_in_order(self, order: [Int], a: Int, b: Int) -> Bool {
+  @joins_after(order, order.size, a, b)
+}
