@@ -174,6 +174,11 @@ pub spec fn Elimination.joins(self, a: Int, b: Int) -> Bool {
     }
 }
 
+pub spec fn Elimination.extends(self, graph: Graph) -> Bool {
+  @rows.size == graph.node_count()
+    and every a: Int, b: Int { @joins(a, b) or not graph.joins(a, b) }
+}
+
 // Whether a node's row has all of its remaining neighbors.
 pub spec fn Elimination.is_current(self, node: Int) -> Bool {
   every other: Int {

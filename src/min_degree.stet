@@ -6,8 +6,18 @@ import ./order_fill { OrderFill }
 
 // Always eliminates a node of the least degree, and of those the lowest.
 pub fn eliminate_all(graph: Graph) -> Elimination {
+  claim result.extends(graph) and result.done == graph.node_count()
+  claim never panics
+  claim terminates
+
   var elimination = Elimination(graph), queue = Queue(graph.node_count())
-  for _ in 0..graph.node_count() {
+  for done in 0..graph.node_count() {
+    invariant elimination.extends(graph) and elimination.done == done and queue.tracks(elimination)
+    invariant every other in 0..graph.node_count() {
+      if elimination.is_remaining(other) { queue.has(other) }
+    }
+
+    prove queue.has(elimination.order.nodes[done])
     node = queue.pop(edit elimination, max_degree: Int.max_value())
       else panic("each remaining node is in the queue")
     elimination.eliminate(node)
@@ -20,21 +30,59 @@ pub fn eliminate_all(graph: Graph) -> Elimination {
 // Adds only edges that the given order would. A node of low degree may go ahead of its turn if it
 // keeps to those, which saves making most of a poor order's waste just to take it out again.
 pub fn eliminate_within(graph: Graph, allowed: OrderFill) -> Elimination {
+  proved require allowed.describes(graph)
+  claim result.extends(graph) and result.done == graph.node_count()
+  claim keeps_within(graph, allowed, result)
+  claim never panics
+  claim terminates
+
   var elimination = Elimination(graph), queue = Queue(graph.node_count())
-  for due in allowed.order.nodes {
+  for turn, due in allowed.order.nodes {
+    invariant elimination.extends(graph) and queue.tracks(elimination)
+    invariant keeps_within(graph, allowed, elimination)
+    invariant every node: Int {
+      if elimination.is_remaining(node) { allowed.order.rank(node) >= turn }
+    }
+
     if not elimination.remains(due) { continue }
     elimination.update(due)
 
     // Without this margin, each node on a mesh's wide front would be tried after every elimination.
     max_degree = elimination.rows[due].size * 7 / 8
     while elimination.remains(due) {
+      invariant elimination.extends(graph) and queue.tracks(elimination)
+      invariant keeps_within(graph, allowed, elimination)
+      invariant every node: Int {
+        if elimination.is_remaining(node) { allowed.order.rank(node) >= turn }
+      }
+
+      decreases (graph.node_count() - elimination.done, queue.entries.size)
+
       node = queue.pop(edit elimination, max_degree) else due
 
       // A node that can't go yet comes back to the queue when one of its neighbors goes.
       if node == due or allowed.is_clique(elimination.rows[node]) {
+        spec before = elimination
         elimination.eliminate(node)
+        spec row = elimination.rows[node]
+        prove every a in row, b in row {
+          a == b or order_fill.joins(graph, allowed.order, a, b)
+        } by {
+          if node == due {
+            prove order_fill.closes(graph, allowed.order, node, a, b)
+          } else {
+            prove before.rows[node].has(a) and before.rows[node].has(b)
+          }
+        }
+
         queue.requeue(elimination.rows[node])
       }
+    }
+  }
+
+  prove elimination.done == graph.node_count() by {
+    if elimination.done < graph.node_count() {
+      prove elimination.is_remaining(elimination.order.nodes[elimination.done])
     }
   }
 
@@ -44,19 +92,35 @@ pub fn eliminate_within(graph: Graph, allowed: OrderFill) -> Elimination {
 // Nodes wait under a key that's no more than their degree, which is only worked out once they reach
 // the front. An entry whose key has changed since stays in the heap, and is skipped.
 type Queue { entries: Heap<(Int, Int)>, keys: List<Int>, is_exact: List<Bool> }
+  claim @keys.size == @is_exact.size
+  claim every (_, node) in @entries.items() { 0 <= node < @keys.size }
 
 fn Queue.new(node_count: Size) -> Queue {
+  claim result.keys.size == node_count
+  claim every node in 0..node_count { result.has(node) and not result.is_exact[node] }
+
   var queue = Queue {
     entries: Heap(),
     keys: List.filled(node_count, 0),
     is_exact: List.filled(node_count, false),
   }
 
-  for node in 0..node_count { queue.push(node, 0, is_exact: false) }
+  for node in 0..node_count {
+    invariant queue.keys.size == node_count
+    invariant every done in 0..node { queue.has(done) and not queue.is_exact[done] }
+
+    queue.push(node, 0, is_exact: false)
+  }
+
   queue
 }
 
 fn Queue.push(edit self, node: Int, key: Int, is_exact: Bool) {
+  proved require 0 <= node < @keys.size
+  claim @entries.size == old @entries.size + 1
+  claim @is_exact == (old @is_exact).with_item_at(node, is_exact)
+  claim @has(node) and @keeps(old self)
+
   @entries.push((key, node), (a, b) => a < b)
   @keys[node] = key
   @is_exact[node] = is_exact
@@ -64,7 +128,31 @@ fn Queue.push(edit self, node: Int, key: Int, is_exact: Bool) {
 
 // Takes out a node of the least degree, unless that's over `max_degree`, and updates its row.
 fn Queue.pop(edit self, edit elimination: Elimination, max_degree: Int) -> Int? {
+  proved require @tracks(elimination)
+  claim @tracks(elimination) and elimination.only_updates(old elimination)
+  claim every node in 0..@keys.size {
+    if elimination.is_remaining(node) and (old self).has(node) { @has(node) or result == node }
+  }
+
+  claim if result is some(node) {
+    elimination.is_remaining(node)
+      and elimination.is_current(node)
+      and @entries.size < old @entries.size
+  }
+
+  claim if result is none and max_degree == Int.max_value() { @entries.size == 0 }
+  claim never panics
+  claim terminates
+
   while @entries.peek() is some((key, node)) and key <= max_degree {
+    invariant @tracks(elimination) and elimination.only_updates(old elimination)
+    invariant @entries.size <= old @entries.size
+    invariant every other in 0..@keys.size {
+      if elimination.is_remaining(other) and (old self).has(other) { @has(other) }
+    }
+
+    decreases (@is_exact.count(is_exact => not is_exact), @entries.size)
+
     @entries.pop((a, b) => a < b)
     if key != @keys[node] or not elimination.remains(node) { continue }
     if @is_exact[node] { return node }
@@ -77,7 +165,41 @@ fn Queue.pop(edit self, edit elimination: Elimination, max_degree: Int) -> Int? 
 
 // An eliminated node's neighbors have each lost one neighbor, and are now joined to each other.
 fn Queue.requeue(edit self, neighbors: [Int]) {
-  for node in neighbors {
+  proved require every node in neighbors { 0 <= node < @keys.size }
+  claim @keeps(old self)
+  claim every node, is_exact in @is_exact {
+    is_exact == ((old @is_exact)[node] and not neighbors.has(node))
+  }
+
+  claim never panics
+
+  for done, node in neighbors {
+    invariant @keeps(old self)
+    invariant every other, is_exact in @is_exact {
+      is_exact == ((old @is_exact)[other] and not neighbors[..done].has(other))
+    }
+
     @push(node, max(@keys[node], neighbors.size) - 1, is_exact: false)
+  }
+}
+
+spec fn Queue.has(self, node: Int) -> Bool {
+  0 <= node < @keys.size and @entries.items().has((@keys[node], node))
+}
+
+spec fn Queue.keeps(self, before: Queue) -> Bool {
+  @keys.size == before.keys.size
+    and every node in 0..@keys.size { @has(node) or not before.has(node) }
+}
+
+// Each key that's exact comes from a row that's still up to date.
+spec fn Queue.tracks(self, elimination: Elimination) -> Bool {
+  @keys.size == elimination.rows.size
+    and every node, is_exact in @is_exact { not is_exact or elimination.is_current(node) }
+}
+
+pub spec fn keeps_within(graph: Graph, allowed: OrderFill, elimination: Elimination) -> Bool {
+  every a: Int, b: Int {
+    if elimination.joins(a, b) { order_fill.joins(graph, allowed.order, a, b) }
   }
 }
