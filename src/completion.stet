@@ -38,6 +38,8 @@ pub fn complete_in_order(graph: Graph, order: [Int]) -> Completion fails BadOrde
 }
 
 fn check_order(node_count: Size, entries: [Int]) -> Order fails BadOrder {
+  claim if succeeds { result.nodes.size == node_count }
+
   if entries.size != node_count { fail :wrong_length(entries.size, node_count) }
 
   var order = Order(node_count)
@@ -51,8 +53,9 @@ fn check_order(node_count: Size, entries: [Int]) -> Order fails BadOrder {
 }
 
 fn without_waste(graph: Graph, elimination: Elimination) -> Completion {
-  edges = thinning.needed_edges(graph, elimination)
-  completed = Graph(graph.node_count(), edges) catch _ { panic("each edge joins two nodes") }
+  proved require elimination.extends(graph), elimination.done == graph.node_count()
+
+  completed = thinning.thinned(graph, elimination)
   fill = added_edges(graph, completed)
   :chordal(structure) = recognize(completed) else panic("thinning keeps a graph chordal")
   Completion { fill, structure }

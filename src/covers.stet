@@ -77,3 +77,10 @@ pub spec fn Cover.holds(self, nodes: [Int]) -> Bool {
 pub spec fn Cover.links(self, a: Int, b: Int) -> Bool {
   any clique in @cliques { clique.has(a) and clique.has(b) }
 }
+
+// How many cliques have both nodes.
+pub spec fn Cover.shared(self, a: Int, b: Int) -> Int {
+  claim 0 <= result <= @cliques.size and (result > 0) == @links(a, b)
+
+  @cliques.count(clique => clique.has(a) and clique.has(b))
+}

@@ -83,3 +83,26 @@ pub spec fn Graph.joins_after(self, order: [Int], count: Int, a: Int, b: Int) ->
 pub spec fn Graph.joins_in_order(self, order: [Int], a: Int, b: Int) -> Bool {
   @joins_after(order, order.size, a, b)
 }
+
+// Two nodes that aren't joined to each other are both joined to `a` and `b`. So without an edge
+// between `a` and `b`, the four would be a hole.
+pub spec fn Graph.needs_edge(self, a: Int, b: Int) -> Bool {
+  any left in 0..@node_count(), right in 0..@node_count() {
+    left != right
+      and not @joins(left, right)
+      and @joins_both(left, a, b)
+      and @joins_both(right, a, b)
+  }
+}
+
+pub spec fn Graph.extends(self, smaller: Graph) -> Bool {
+  @node_count() == smaller.node_count()
+    and every a: Int, b: Int { @joins(a, b) or not smaller.joins(a, b) }
+}
+
+// This graph is chordal and has all of the smaller one, and it needs each of its other edges.
+pub spec fn Graph.completes(self, smaller: Graph) -> Bool {
+  @is_chordal() and @extends(smaller) and every a: Int, b: Int {
+    if @joins(a, b) and not smaller.joins(a, b) { @needs_edge(a, b) }
+  }
+}

@@ -4,121 +4,281 @@
 // clique then splits in two. If a half lies within another clique, it isn't kept, so its edges are
 // in one clique fewer, and some may now be wasted too.
 
+part lemmas/thinning, lemmas/first_cliques, lemmas/splits
+
 import ./covers { Cover }
 import ./elimination { Elimination }
-import ./graphs { Graph }
+import ./graphs { Graph, is_rising, is_subset, sort_uniquely }
+import ./tallies { Tally }
 
-// Returns the edges of a chordal graph that has all of `graph`, and no fill that's wasted or that
-// the finished elimination didn't add.
-pub fn needed_edges(graph: Graph, elimination: Elimination) -> List<(Int, Int)> {
-  var cover = maximal_cliques(elimination), tally = Tally(graph.node_count())
-
-  // Each wasted edge has an end among the suspects.
-  var suspects = Suspects(graph.node_count())
-  suspects.add_all(cover, graph.nodes())
-  while suspects.pop() is some(node) {
-    tally.count(cover, node)
-    if not tally.nodes.any(other => tally.is_wasted(graph, node, other)) { continue }
-
-    suspects.add_all(cover, [node])
-    for id in copy cover.ids_at[node] {
-      var next: Int? = id
-      while next is some(at) {
-        next = split(graph, edit cover, edit tally, edit suspects, node, at)
-      }
-    }
+// Returns the graph with as much of a finished elimination's fill as it needs to be chordal.
+pub fn thinned(graph: Graph, elimination: Elimination) -> Graph {
+  proved require elimination.extends(graph), elimination.done == graph.node_count()
+  claim result.completes(graph)
+  claim every a: Int, b: Int {
+    if result.joins(a, b) { elimination.joins(a, b) }
   }
 
-  var edges = List<(Int, Int)>()
-  for node in 0..graph.node_count() {
-    tally.count(cover, node)
-    for other in tally.nodes {
-      if node < other { edges.push((node, other)) }
-    }
+  claim never panics
+  claim terminates
+
+  var state = Thinning {
+    cover: maximal_cliques(elimination),
+    tally: Tally(graph.node_count()),
+    suspects: Suspects(graph.node_count()),
   }
 
-  edges
+  state.suspects.add_all(state.cover, graph.nodes())
+  prove every node in 0..graph.node_count() { state.suspects.is_waiting[node] } by {
+    prove graph.nodes()[node] == node
+  }
+
+  spec first = state.cover
+  while state.suspects.by_cost.size > 0 {
+    invariant state.is_sound(graph) and lies_within(state.cover, first)
+    decreases (weight(state.cover), state.suspects.by_cost.size)
+
+    state.check_a_suspect(graph)
+  }
+
+  completed = graph_of(state.cover)
+  proof is_a_completion(graph, state, completed)
+  completed
 }
 
 fn maximal_cliques(elimination: Elimination) -> Cover {
+  proved require elimination.done == elimination.rows.size
+  claim result.ids_at.size == elimination.rows.size and is_chordal_cover(result)
+  claim has_same_edges(result, elimination)
+  claim never panics
+
   var cover = Cover(elimination.rows.size)
-  for node in elimination.order.nodes {
-    clique = (elimination.rows[node] + [node]).sorted()
+  for rank, node in elimination.order.nodes {
+    invariant cover.ids_at.size == elimination.rows.size and has_no_nesting(cover)
+    invariant covers_first_rows(cover, elimination, rank)
+
+    var clique = elimination.rows[node] + [node]
+    sort_uniquely(edit clique)
+    prove every other: Int {
+      clique.has(other) == (other == node or elimination.rows[node].has(other))
+    }
+
+    spec before = cover
     if cover.holder(clique) is none { cover.add(clique) }
+    proof covers_next_row(before, cover, elimination, rank, clique)
   }
 
+  proof rows_make_a_chordal_cover(cover, elimination)
   cover
 }
 
-// Takes a node's wasted edges out of one clique. If what's left of them lies within another, it
-// returns that one, where they may now be wasted too. Following those saves counting again for
-// each.
-fn split(
-  graph: Graph,
-  edit cover: Cover,
-  edit tally: Tally,
-  edit suspects: Suspects,
-  node: Int,
-  id: Int,
-) -> Int? {
-  kept = cover.cliques[id].filter(other => not tally.is_wasted(graph, node, other))
-  if kept.size == cover.cliques[id].size { return none }
+fn graph_of(cover: Cover) -> Graph {
+  claim is_graph_of(result, cover)
+  claim never panics
 
-  others = cover.cliques[id].filter(other => other != node)
-  tally.forget(cover.cliques[id])
-  cover.drop(id)
-  if cover.holder(others) is none { cover.add(others) } else { suspects.add_all(cover, others) }
-  if cover.holder(kept) is some(holder) { return holder }
+  var edges = List<(Int, Int)>(), tally = Tally(cover.ids_at.size)
+  for node in 0..cover.ids_at.size {
+    invariant tally.counts.size == cover.ids_at.size
+    invariant every a: Int, b: Int {
+      edges.has((a, b)) == (a < node and a < b and cover.links(a, b))
+    }
 
-  tally.note(kept)
-  cover.add(kept)
-  none
+    tally.count(cover, node)
+    spec before = edges
+    for done, other in tally.nodes {
+      invariant every a: Int, b: Int {
+        edges.has((a, b))
+          == (before.has((a, b)) or (a == node and a < b and tally.nodes[..done].has(b)))
+      }
+
+      if node < other { edges.push((node, other)) }
+    }
+
+    prove every other: Int { tally.nodes.has(other) == cover.links(node, other) } by {
+      prove (cover.shared(node, other) > 0) == cover.links(node, other)
+    }
+  }
+
+  prove every (a, b) in edges { a < b and cover.links(a, b) }
+  Graph(cover.ids_at.size, edges) catch _ { panic("each edge joins two nodes") }
 }
 
-// How many cliques one node shares with each other node. `nodes` has all those that share any.
-type Tally { counts: List<Int>, nodes: List<Int> }
+// Each wasted edge has an end among the suspects. The tally is of the one that's being checked.
+type Thinning { cover: Cover, tally: Tally, suspects: Suspects }
 
-fn Tally.new(node_count: Size) -> Tally { Tally { counts: List.filled(node_count, 0), nodes: [] } }
+fn Thinning.check_a_suspect(edit self, graph: Graph) {
+  proved require @is_sound(graph), @suspects.by_cost.size > 0
+  claim @is_sound(graph) and lies_within(@cover, old @cover)
+  claim weight(@cover) < weight(old @cover)
+    or (weight(@cover) == weight(old @cover)
+      and @suspects.by_cost.size < old @suspects.by_cost.size)
+  claim never panics
+  claim terminates
 
-fn Tally.count(edit self, cover: Cover, node: Int) {
-  for other in @nodes { @counts[other] = 0 }
-  @nodes.clear()
-  for id in cover.ids_at[node] { @note(cover.cliques[id]) }
-}
+  node = @suspects.pop()
+  @tally.count(@cover, node)
+  if not @tally.nodes.any(other => @is_wasted(graph, node, other)) {
+    prove every other: Int {
+      not wastes(graph, @cover, node, other) and not wastes(graph, @cover, other, node)
+    } by {
+      shares_both_ways(@cover, node, other)
+    }
 
-fn Tally.note(edit self, clique: [Int]) {
-  for other in clique {
-    if @counts[other] == 0 { @nodes.push(other) }
-    @counts[other] += 1
+    return
+  }
+
+  @suspects.add_all(@cover, [node])
+  spec start = self
+  prove any id in @cover.ids_at[node] { has_waste(graph, @cover, node, id) }
+  for done, first in copy @cover.ids_at[node] {
+    invariant @is_checking(graph, node) and thins(@cover, start.cover)
+    invariant weight(@cover) < weight(start.cover)
+      or (identical(@cover, start.cover)
+        and every id in start.cover.ids_at[node][..done] { not has_waste(graph, @cover, node, id) })
+
+    @follow_waste(graph, node, first)
   }
 }
 
-fn Tally.forget(edit self, clique: [Int]) {
-  for other in clique { @counts[other] -= 1 }
+// Splits one of the node's cliques, and then each other that this leaves with a wasted edge at the
+// node. That saves counting again for each.
+fn Thinning.follow_waste(edit self, graph: Graph, node: Int, first: Int) {
+  proved require @is_checking(graph, node), is_at(@cover, node, first)
+  claim @is_checking(graph, node) and thins(@cover, old @cover)
+  claim makes_progress(graph, @cover, old @cover, node, first)
+  claim never panics
+  claim terminates
+
+  var id = first
+  loop {
+    invariant @is_checking(graph, node) and is_at(@cover, node, id) and thins(@cover, old @cover)
+    invariant weight(@cover) < weight(old @cover) or (id == first and identical(@cover, old @cover))
+    decreases weight(@cover)
+
+    id = @split(graph, node, id) else return
+  }
 }
 
-fn Tally.is_wasted(self, graph: Graph, node: Int, other: Int) -> Bool {
-  @counts[other] == 1 and other != node and not graph.has_edge(node, other)
+// Takes a node's wasted edges out of one clique. If what's left of its edges there lies within
+// another clique, it returns that one.
+fn Thinning.split(edit self, graph: Graph, node: Int, id: Int) -> Int? {
+  proved require @is_checking(graph, node), is_at(@cover, node, id)
+  claim @is_checking(graph, node) and thins(@cover, old @cover)
+  claim makes_progress(graph, @cover, old @cover, node, id)
+  claim if result is some(next) {
+    is_at(@cover, node, next) and weight(@cover) < weight(old @cover)
+  }
+
+  claim never panics
+
+  spec before = self
+  clique = copy @cover.cliques[id]
+  kept = @without_wasted(graph, node, clique)
+  prove every other in clique { kept.has(other) != wastes(graph, @cover, node, other) }
+  if kept.size == clique.size { return none }
+  prove any other in clique { wastes(graph, @cover, node, other) }
+  others = clique.filter(other => other != node)
+  spec cut = Cut { id, node, kept, others }
+  prove cut.fits(graph, @cover)
+
+  @tally.forget(clique)
+  @cover.drop(id)
+  spec dropped = @cover
+  if @cover.holder(others) is none { @cover.add(others) } else { @suspects.add_all(@cover, others) }
+  spec halfway = @cover
+  holder = @cover.holder(kept)
+  if holder is none {
+    @tally.note(kept)
+    @cover.add(kept)
+  }
+
+  prove cut.is_made(before.cover, dropped, halfway, @cover)
+  proof cut_keeps_all(graph, cut, before.cover, dropped, halfway, @cover)
+  prove every a: Int, b: Int {
+    if wastes(graph, @cover, a, b) { @suspects.has(a) or @suspects.has(b) }
+  } by {
+    cut_changes_counts(cut, before.cover, dropped, halfway, @cover, a, b)
+    prove a == node
+      or b == node
+      or wastes(graph, before.cover, a, b)
+      or (others.has(a) and dropped.holds(others))
+  }
+
+  prove every other, count in @tally.counts { count == @cover.shared(node, other) } by {
+    cut_changes_counts(cut, before.cover, dropped, halfway, @cover, node, other)
+  }
+
+  holder
 }
 
-// The nodes that have yet to be looked at. The cheapest go first, so that a hub waits until the
-// other ends of its edges have been dealt with, and isn't looked at again for each of them.
+fn Thinning.without_wasted(self, graph: Graph, node: Int, clique: [Int]) -> List<Int> {
+  proved require @tally.describes(@cover, node), is_rising(clique)
+  proved require every other in clique { 0 <= other < @tally.counts.size }
+  claim is_rising(result) and result.size <= clique.size
+  claim every other: Int {
+    result.has(other) == (clique.has(other) and not wastes(graph, @cover, node, other))
+  }
+
+  claim (result.size < clique.size) == any other in clique { wastes(graph, @cover, node, other) }
+  claim never panics
+
+  clique.filter(other => not @is_wasted(graph, node, other))
+}
+
+fn Thinning.is_wasted(self, graph: Graph, node: Int, other: Int) -> Bool {
+  require 0 <= other < @tally.counts.size
+
+  @tally.counts[other] == 1 and other != node and not graph.has_edge(node, other)
+}
+
+// The nodes that have yet to be checked. The cheapest go first, so that a hub waits until the other
+// ends of its edges have been dealt with, and isn't checked again for each of them.
 type Suspects { by_cost: Heap<(Int, Int)>, is_waiting: List<Bool> }
+  claim every (_, node) in @by_cost.items() { 0 <= node < @is_waiting.size }
+  claim every node, is_waiting in @is_waiting {
+    not is_waiting or any entry in @by_cost.items() { entry.1 == node }
+  }
 
 fn Suspects.new(node_count: Size) -> Suspects {
+  claim result.is_waiting.size == node_count
+
   Suspects { by_cost: Heap(), is_waiting: List.filled(node_count, false) }
 }
 
 fn Suspects.add_all(edit self, cover: Cover, nodes: [Int]) {
-  for node in nodes {
-    if @is_waiting[node] { continue }
-    @is_waiting[node] = true
-    @by_cost.push((cover.ids_at[node].size, node), (a, b) => a < b)
+  proved require cover.ids_at.size == @is_waiting.size
+  proved require every node in nodes { 0 <= node < @is_waiting.size }
+  claim @is_waiting.size == old @is_waiting.size
+  claim every node: Int { @has(node) == ((old self).has(node) or nodes.has(node)) }
+  claim never panics
+
+  for done, node in nodes {
+    invariant @is_waiting.size == old @is_waiting.size
+    invariant every other: Int {
+      @has(other) == ((old self).has(other) or nodes[..done].has(other))
+    }
+
+    @add(node, cover.ids_at[node].size)
   }
 }
 
-fn Suspects.pop(edit self) -> Int? {
-  (_, node) = try @by_cost.pop((a, b) => a < b)
+fn Suspects.add(edit self, node: Int, cost: Int) {
+  proved require 0 <= node < @is_waiting.size
+  claim @is_waiting == (old @is_waiting).with_item_at(node, true)
+
+  if @is_waiting[node] { return }
+  @is_waiting[node] = true
+  @by_cost.push((cost, node), (a, b) => a < b)
+}
+
+fn Suspects.pop(edit self) -> Int {
+  proved require @by_cost.size > 0
+  claim 0 <= result < old @is_waiting.size
+    and @is_waiting == (old @is_waiting).with_item_at(result, false)
+  claim @by_cost.size < old @by_cost.size
+  claim never panics
+
+  (_, node) = @by_cost.pop((a, b) => a < b) else panic("there's a suspect")
   @is_waiting[node] = false
   node
 }
