@@ -25,25 +25,46 @@ BadOrder is Shown {
 
 // Completes a graph with little fill, though not always the least possible.
 pub fn complete(graph: Graph) -> Completion {
-  if recognize(graph) is :chordal(structure) { return Completion { fill: [], structure } }
+  claim result.completes(graph)
+  claim never panics
+  claim terminates
+
+  if recognize(graph) is :chordal(structure) { return with_no_fill(structure) }
   without_waste(graph, min_degree.eliminate_all(graph))
 }
 
 // Completes a graph with only edges that eliminating its nodes in this order would add. The order
 // has each node once, and its first is eliminated first.
 pub fn complete_in_order(graph: Graph, order: [Int]) -> Completion fails BadOrder {
-  checked = check_order(graph.node_count(), order)
-  if recognize(graph) is :chordal(structure) { return Completion { fill: [], structure } }
+  claim succeeds == (order.size == graph.node_count() and graph.has_distinct_nodes(order))
+  claim if fails BadOrder(fault) { fault.is_first_in(graph, order) }
+  claim if succeeds { result.completes(graph) }
+  claim if succeeds {
+    every (a, b) in result.fill { graph.joins_in_order(order, a, b) }
+  }
+
+  claim never panics
+  claim terminates
+
+  checked = check_order(graph, order)
+  if recognize(graph) is :chordal(structure) { return with_no_fill(structure) }
   without_waste(graph, min_degree.eliminate_within(graph, OrderFill(graph, checked)))
 }
 
-fn check_order(node_count: Size, entries: [Int]) -> Order fails BadOrder {
-  claim if succeeds { result.nodes.size == node_count }
+fn check_order(graph: Graph, entries: [Int]) -> Order fails BadOrder {
+  claim succeeds == (entries.size == graph.node_count() and graph.has_distinct_nodes(entries))
+  claim if fails BadOrder(fault) { fault.is_first_in(graph, entries) }
+  claim if succeeds { result.nodes == entries }
+  claim never panics
 
+  node_count = graph.node_count()
   if entries.size != node_count { fail :wrong_length(entries.size, node_count) }
 
   var order = Order(node_count)
   for at, entry in entries {
+    invariant order.nodes.size == node_count and every i in 0..at { order.nodes[i] == entries[i] }
+
+    prove graph.has_distinct_nodes(entries[..at])
     if not 0 <= entry < node_count { fail :unknown_node(entry) }
     if order.ranks[entry] < at { fail :repeated_node(entry) }
     order.move(entry, at)
@@ -52,22 +73,98 @@ fn check_order(node_count: Size, entries: [Int]) -> Order fails BadOrder {
   order
 }
 
+fn with_no_fill(take structure: Structure) -> Completion {
+  claim result.completes(structure.graph) and result.fill.size == 0
+
+  proof has_no_hole(structure)
+  proof order_adds_the_fill(structure.graph, structure)
+  Completion { fill: [], structure }
+}
+
 fn without_waste(graph: Graph, elimination: Elimination) -> Completion {
   proved require elimination.extends(graph), elimination.done == graph.node_count()
+  proved require not graph.is_chordal()
+  claim result.completes(graph)
+  claim every (a, b) in result.fill { elimination.joins(a, b) }
+  claim never panics
+  claim terminates
 
   completed = thinning.thinned(graph, elimination)
-  fill = added_edges(graph, completed)
   :chordal(structure) = recognize(completed) else panic("thinning keeps a graph chordal")
+  proof order_adds_the_fill(graph, structure)
+  proof needed_edges_are_missed(structure.graph)
+  fill = added_edges(graph, structure.graph)
+  prove every (a, b) in fill {
+    a < b and not graph.joins(a, b) and structure.graph.is_chordal_only_with(a, b)
+  } by {
+    prove fill.has((a, b))
+  }
+
   Completion { fill, structure }
 }
 
 fn added_edges(graph: Graph, completed: Graph) -> List<(Int, Int)> {
+  claim every j in 0..result.size, i in 0..j { result[i] < result[j] }
+  claim every a: Int, b: Int {
+    result.has((a, b)) == (a < b and completed.joins(a, b) and not graph.joins(a, b))
+  }
+
+  claim never panics
+
   var added = List<(Int, Int)>()
   for a in 0..completed.node_count() {
-    for b in completed.neighbors(a) {
+    invariant every j in 0..added.size, i in 0..j { added[i] < added[j] }
+    invariant every x: Int, y: Int {
+      added.has((x, y)) == (x < a and x < y and completed.joins(x, y) and not graph.joins(x, y))
+    }
+
+    for done, b in completed.neighbors(a) {
+      invariant every j in 0..added.size, i in 0..j { added[i] < added[j] }
+      invariant every x: Int, y: Int {
+        added.has((x, y))
+          == (x < y
+            and completed.joins(x, y)
+            and not graph.joins(x, y)
+            and (x < a or (x == a and completed.neighbors(a)[..done].has(y))))
+      }
+
+      prove every (x, y) in added { x < a or (x == a and y < b) } by { prove added.has((x, y)) }
       if a < b and not graph.has_edge(a, b) { added.push((a, b)) }
     }
   }
 
   added
+}
+
+// All that's promised of a completion, with or without an order.
+spec fn Completion.completes(self, graph: Graph) -> Bool {
+  completed = @structure.graph
+  completed.is_chordal()
+    and completed.adds_edges(graph, @fill)
+    and (every j in 0..@fill.size, i in 0..j { @fill[i] < @fill[j] })
+    and (every (a, b) in @fill {
+      a < b and not graph.joins(a, b) and completed.is_chordal_only_with(a, b)
+    })
+    and (@fill.size == 0 or not graph.is_chordal())
+    and @structure.order_fills(graph)
+}
+
+// Eliminating the smaller graph in this structure's order gives just this structure's graph.
+spec fn Structure.order_fills(self, smaller: Graph) -> Bool {
+  every a: Int, b: Int {
+    smaller.joins_in_order(@order.nodes.reversed(), a, b) == @graph.joins(a, b)
+  }
+}
+
+spec fn BadOrder.is_first_in(self, graph: Graph, order: [Int]) -> Bool {
+  match self {
+    :wrong_length(entry_count, node_count) =>
+      entry_count == order.size and node_count == graph.node_count() and entry_count != node_count
+    :unknown_node(entry) => order.size == graph.node_count() and any at in 0..order.size {
+      order[at] == entry and graph.has_distinct_nodes(order[..at]) and not graph.has_node(entry)
+    }
+    :repeated_node(node) => order.size == graph.node_count() and any at in 0..order.size {
+      order[at] == node and graph.has_distinct_nodes(order[..at]) and order[..at].has(node)
+    }
+  }
 }

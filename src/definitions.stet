@@ -106,3 +106,22 @@ pub spec fn Graph.completes(self, smaller: Graph) -> Bool {
     if @joins(a, b) and not smaller.joins(a, b) { @needs_edge(a, b) }
   }
 }
+
+// This graph is the smaller one with these edges, and is otherwise the same.
+pub spec fn Graph.adds_edges(self, smaller: Graph, edges: [(Int, Int)]) -> Bool {
+  @node_count() == smaller.node_count() and every a: Int, b: Int {
+    @joins(a, b) == (smaller.joins(a, b) or edges.has((a, b)) or edges.has((b, a)))
+  }
+}
+
+// Without just this edge, the graph isn't chordal.
+pub spec fn Graph.is_chordal_only_with(self, a: Int, b: Int) -> Bool {
+  every smaller: Graph {
+    if @adds_edge(smaller, a, b) and not smaller.joins(a, b) { not smaller.is_chordal() }
+  }
+}
+
+pub spec fn Graph.has_distinct_nodes(self, nodes: [Int]) -> Bool {
+  (every node in nodes { @has_node(node) })
+    and every j in 0..nodes.size, i in 0..j { nodes[i] != nodes[j] }
+}
