@@ -1,7 +1,7 @@
 // Harms that never happen, stated over a caller's own edge list and the calls that they'd make.
 // This file is only here for its proofs, and the package's users can't import it.
 
-import ./chordal { Graph, Structure, Verdict, recognize }
+import ./chordal { Completion, Graph, Structure, Verdict, complete, complete_in_order, recognize }
 import ./src/graphs
 
 // No list of edges can crash or hang its caller. Unless one of them is bad, there's a verdict.
@@ -87,5 +87,117 @@ pub fn ignores_when_an_edge_came(
   grown = Graph(node_count, edges).with_edge(a, b)
   proof graphs.edges_decide_the_graph(at_once, grown)
   (first, second) = (recognize(at_once), recognize(grown))
+  proof_only(identical(first, second))
+}
+
+// The next few are about both ways to ask for a completion.
+fn completion_of(graph: Graph, order: List<Int>?) -> Completion {
+  if order is some(nodes) { complete_in_order(graph, nodes) } else { complete(graph) }
+}
+
+// A caller who adds the fill to their own edges is accepted, and gets the very same structure.
+pub fn completion_is_recognized(
+  node_count: Size,
+  edges: [(Int, Int)],
+  order: List<Int>?,
+) -> ProofOnly<Bool> {
+  claim if succeeds { result }
+
+  Completion { fill, structure } = completion_of(Graph(node_count, edges), order)
+  by_hand = Graph(node_count, edges + fill)
+  proof graphs.edges_decide_the_graph(by_hand, structure.graph)
+  verdict = recognize(by_hand)
+  proof_only(verdict is :chordal(again) and identical(again, structure))
+}
+
+// A caller who leaves out any one edge of the fill is refused.
+pub fn no_fill_can_be_spared(
+  node_count: Size,
+  edges: [(Int, Int)],
+  order: List<Int>?,
+  a: Int,
+  b: Int,
+) -> Bool {
+  claim if succeeds { result }
+
+  graph = Graph(node_count, edges)
+  completion = completion_of(graph, order)
+  if not completion.fill.has((a, b)) { return true }
+  rest = completion.fill.filter(edge => edge != (a, b))
+  prove every x: Int, y: Int {
+    rest.has((x, y)) == (completion.fill.has((x, y)) and (x, y) != (a, b))
+  }
+
+  smaller = Graph(node_count, edges + copy rest)
+  prove every x: Int, y: Int {
+    smaller.joins(x, y) == (graph.joins(x, y) or rest.has((x, y)) or rest.has((y, x)))
+  }
+
+  prove not graph.joins(a, b) and not completion.fill.has((b, a))
+  prove completion.structure.graph.adds_edge(smaller, a, b) and not smaller.joins(a, b)
+  recognize(smaller) is :hole(_)
+}
+
+// A solver that follows the structure's order makes just the fill that it was shown.
+pub fn order_makes_the_fill(graph: Graph, order: List<Int>?, a: Int, b: Int) -> ProofOnly<Bool> {
+  require a < b, not graph.has_edge(a, b)
+  claim if succeeds { result }
+
+  completion = completion_of(graph, order)
+  followed = completion.structure.elimination_order()
+  proof_only(graph.joins_in_order(followed, a, b) == completion.fill.has((a, b)))
+}
+
+// If none of the graph's edges leaves some piece of it, no fill does.
+pub fn pieces_stay_apart(graph: Graph, order: List<Int>?, piece: [Int], a: Int, b: Int) -> Bool {
+  proved require is_closed(graph, piece)
+  claim if succeeds { result }
+
+  completion = completion_of(graph, order)
+  followed = completion.structure.elimination_order()
+  proof elimination_stays_inside(graph, piece, followed, followed.size, a, b)
+  not completion.fill.has((a, b)) or piece.has(a) == piece.has(b)
+}
+
+spec fn is_closed(graph: Graph, piece: [Int]) -> Bool {
+  every a: Int, b: Int {
+    if graph.joins(a, b) { piece.has(a) == piece.has(b) }
+  }
+}
+
+proof fn elimination_stays_inside(
+  graph: Graph,
+  piece: [Int],
+  order: [Int],
+  count: Int,
+  a: Int,
+  b: Int,
+) {
+  require is_closed(graph, piece), 0 <= count <= order.size
+  decreases count
+  claim if graph.joins_after(order, count, a, b) { piece.has(a) == piece.has(b) }
+
+  if count > 0 {
+    elimination_stays_inside(graph, piece, order, count - 1, a, b)
+    elimination_stays_inside(graph, piece, order, count - 1, order[count - 1], a)
+    elimination_stays_inside(graph, piece, order, count - 1, order[count - 1], b)
+  }
+}
+
+// The order of the edges, their directions and their repeats make no difference to the completion.
+pub fn completion_ignores_edge_order(
+  node_count: Size,
+  these: [(Int, Int)],
+  those: [(Int, Int)],
+  order: List<Int>?,
+) -> ProofOnly<Bool> {
+  proved require every (a, b) in these { those.has((a, b)) or those.has((b, a)) }
+  proved require every (a, b) in those { these.has((a, b)) or these.has((b, a)) }
+  claim if succeeds { result }
+
+  this = Graph(node_count, these)
+  that = Graph(node_count, those)
+  proof graphs.edges_decide_the_graph(this, that)
+  (first, second) = (completion_of(this, order), completion_of(that, order))
   proof_only(identical(first, second))
 }
