@@ -117,19 +117,10 @@ fn Thinning.check_a_suspect(edit self, graph: Graph) {
 
   node = @suspects.pop()
   @tally.count(@cover, node)
-  if not @tally.nodes.any(other => @is_wasted(graph, node, other)) {
-    prove every other: Int {
-      not wastes(graph, @cover, node, other) and not wastes(graph, @cover, other, node)
-    } by {
-      shares_both_ways(@cover, node, other)
-    }
-
-    return
-  }
+  if not @finds_waste(graph, node) { return }
 
   @suspects.add_all(@cover, [node])
   spec start = self
-  prove any id in @cover.ids_at[node] { has_waste(graph, @cover, node, id) }
   for done, first in copy @cover.ids_at[node] {
     invariant @is_checking(graph, node) and thins(@cover, start.cover)
     invariant weight(@cover) < weight(start.cover)
@@ -138,6 +129,25 @@ fn Thinning.check_a_suspect(edit self, graph: Graph) {
 
     @follow_waste(graph, node, first)
   }
+}
+
+fn Thinning.finds_waste(self, graph: Graph, node: Int) -> Bool {
+  proved require @tally.describes(@cover, node), 0 <= node < @cover.ids_at.size
+  claim if result {
+    any id in @cover.ids_at[node] { has_waste(graph, @cover, node, id) }
+  }
+
+  claim every other: Int {
+    result or not (wastes(graph, @cover, node, other) or wastes(graph, @cover, other, node))
+  } by {
+    shares_both_ways(@cover, node, other)
+  }
+
+  claim never panics
+
+  wasted = @tally.nodes.first_where(other => @is_wasted(graph, node, other)) else return false
+  proof waste_is_in_a_clique(graph, @cover, node, wasted)
+  true
 }
 
 // Splits one of the node's cliques, and then each other that this leaves with a wasted edge at the

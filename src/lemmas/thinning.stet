@@ -154,6 +154,15 @@ proof fn shares_both_ways(cover: Cover, a: Int, b: Int) {
   )
 }
 
+proof fn waste_is_in_a_clique(graph: Graph, cover: Cover, node: Int, other: Int) {
+  require 0 <= node < cover.ids_at.size, wastes(graph, cover, node, other)
+  claim any id in cover.ids_at[node] { has_waste(graph, cover, node, id) }
+
+  if cover.cliques.find_where(clique => clique.has(node) and clique.has(other)) is some(id) {
+    prove cover.ids_at[node].has(id) and has_waste(graph, cover, node, id)
+  }
+}
+
 proof fn is_a_completion(graph: Graph, state: Thinning, completed: Graph) {
   require state.is_sound(graph),
     state.suspects.by_cost.size == 0,
