@@ -133,7 +133,6 @@ pub fn no_fill_can_be_spared(
     smaller.joins(x, y) == (graph.joins(x, y) or rest.has((x, y)) or rest.has((y, x)))
   }
 
-  prove not graph.joins(a, b) and not completion.fill.has((b, a))
   prove completion.structure.graph.adds_edge(smaller, a, b) and not smaller.joins(a, b)
   recognize(smaller) is :hole(_)
 }

@@ -64,7 +64,6 @@ fn check_order(graph: Graph, entries: [Int]) -> Order fails BadOrder {
   for at, entry in entries {
     invariant order.nodes.size == node_count and every i in 0..at { order.nodes[i] == entries[i] }
 
-    prove graph.has_distinct_nodes(entries[..at])
     if not 0 <= entry < node_count { fail :unknown_node(entry) }
     if order.ranks[entry] < at { fail :repeated_node(entry) }
     order.move(entry, at)
@@ -113,13 +112,11 @@ fn added_edges(graph: Graph, completed: Graph) -> List<(Int, Int)> {
 
   var added = List<(Int, Int)>()
   for a in 0..completed.node_count() {
-    invariant every j in 0..added.size, i in 0..j { added[i] < added[j] }
     invariant every x: Int, y: Int {
       added.has((x, y)) == (x < a and x < y and completed.joins(x, y) and not graph.joins(x, y))
     }
 
     for done, b in completed.neighbors(a) {
-      invariant every j in 0..added.size, i in 0..j { added[i] < added[j] }
       invariant every x: Int, y: Int {
         added.has((x, y))
           == (x < y

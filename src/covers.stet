@@ -29,7 +29,6 @@ pub fn Cover.add(edit self, clique: [Int]) {
   claim @ids_at.size == old @ids_at.size and @cliques == old @cliques + [clique]
 
   for done, node in clique {
-    invariant @ids_at.size == old @ids_at.size
     invariant every other, ids in @ids_at {
       ids
         == if clique[..done].has(other) {

@@ -38,8 +38,9 @@ pub fn eliminate_within(graph: Graph, allowed: OrderFill) -> Elimination {
 
   var elimination = Elimination(graph), queue = Queue(graph.node_count())
   for turn, due in allowed.order.nodes {
-    invariant elimination.extends(graph) and queue.tracks(elimination)
+    // The node that's due comes first of those that remain, so the order would join its neighbors.
     invariant keeps_within(graph, allowed, elimination)
+    invariant elimination.extends(graph) and queue.tracks(elimination)
     invariant every node: Int {
       if elimination.is_remaining(node) { allowed.order.rank(node) >= turn }
     }
@@ -105,12 +106,7 @@ fn Queue.new(node_count: Size) -> Queue {
     is_exact: List.filled(node_count, false),
   }
 
-  for node in 0..node_count {
-    invariant queue.keys.size == node_count
-    invariant every done in 0..node { queue.has(done) and not queue.is_exact[done] }
-
-    queue.push(node, 0, is_exact: false)
-  }
+  for node in 0..node_count { queue.push(node, 0, is_exact: false) }
 
   queue
 }
@@ -173,12 +169,7 @@ fn Queue.requeue(edit self, neighbors: [Int]) {
 
   claim never panics
 
-  for done, node in neighbors {
-    invariant @keeps(old self)
-    invariant every other, is_exact in @is_exact {
-      is_exact == ((old @is_exact)[other] and not neighbors[..done].has(other))
-    }
-
+  for node in neighbors {
     @push(node, max(@keys[node], neighbors.size) - 1, is_exact: false)
   }
 }

@@ -53,7 +53,6 @@ fn elimination_tree(graph: Graph, order: Order) -> List<Int> {
 
       // This climbs to the top of the neighbor's tree so far, and shortens the way for next time.
       var at = order.ranks[other]
-      prove keeps_edge(graph, order, other, node)
       while at < rank {
         invariant are_links(graph, order, parents) and are_links(graph, order, shortcuts)
         invariant at >= 0 and (at >= rank or joins(graph, order, order.nodes[at], node))

@@ -29,16 +29,12 @@ pub fn Subtrees.new(take parents: List<Int>) -> Subtrees {
     invariant are_packed(parents, sizes, offsets, node)
     invariant sizes[node..].sum() == root + 1
 
-    prove sizes[node..].sum() == sizes[node] + sizes[node + 1..].sum()
-    prove sizes[node + 1..][parent - node - 1] <= sizes[node + 1..].sum()
     offsets[node] = sizes[parent]
     sizes[parent] += sizes[node]
   }
 
-  prove sizes[root] == root + 1
   var starts = List.filled(root + 1, 0)
   for node in reverse 0..root {
-    invariant starts.size == root + 1
     invariant every placed in node..=root { 0 <= starts[placed] <= root + 1 - sizes[placed] }
     invariant every placed in node..root {
       starts[placed] == starts[parents[placed]] + offsets[placed]

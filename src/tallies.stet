@@ -27,23 +27,14 @@ pub fn Tally.count(edit self, cover: Cover, node: Int) {
     invariant @counts.size == cover.ids_at.size
     invariant counted == if done == 0 { 0 } else { cover.ids_at[node][done - 1] + 1 }
     invariant every other, count in @counts { count == shared_below(cover, node, other, counted) }
-    invariant every other in @nodes { cover.links(node, other) }
 
     prove every at in counted..id { not cover.cliques[at].has(node) }
-    prove every other in 0..@counts.size {
-      shared_below(cover, node, other, id) == shared_below(cover, node, other, counted)
-    } by {
-      skips_cliques(cover, node, other, counted, id)
-    }
 
     @note(cover.cliques[id])
     spec counted = id + 1
   }
 
   prove every at in counted..cover.cliques.size { not cover.cliques[at].has(node) }
-  prove every other, count in @counts { count == cover.shared(node, other) } by {
-    skips_cliques(cover, node, other, counted, cover.cliques.size)
-  }
 }
 
 pub fn Tally.note(edit self, clique: [Int]) {
@@ -58,8 +49,6 @@ pub fn Tally.note(edit self, clique: [Int]) {
 
   for done, node in clique {
     invariant @changes(old self, clique[..done], 1)
-    invariant every other in @nodes { (old @nodes).has(other) or clique.has(other) }
-    invariant every other, count in @counts { count == 0 or @nodes.has(other) }
 
     if @counts[node] == 0 { @nodes.push(node) }
     @counts[node] += 1
@@ -95,13 +84,4 @@ spec fn shared_below(cover: Cover, a: Int, b: Int, limit: Int) -> Int {
   claim 0 <= result <= limit
 
   cover.cliques[..limit].count(clique => clique.has(a) and clique.has(b))
-}
-
-proof fn skips_cliques(cover: Cover, a: Int, b: Int, from: Int, to: Int) {
-  require 0 <= from <= to <= cover.cliques.size
-  require every id in from..to { not cover.cliques[id].has(a) }
-  decreases to
-  claim shared_below(cover, a, b, from) == shared_below(cover, a, b, to)
-
-  if from < to { skips_cliques(cover, a, b, from, to - 1) }
 }

@@ -29,9 +29,7 @@ pub fn thinned(graph: Graph, elimination: Elimination) -> Graph {
   }
 
   state.suspects.add_all(state.cover, graph.nodes())
-  prove every node in 0..graph.node_count() { state.suspects.is_waiting[node] } by {
-    prove graph.nodes()[node] == node
-  }
+  prove every node in 0..graph.node_count() { state.suspects.is_waiting[node] }
 
   spec first = state.cover
   while state.suspects.by_cost.size > 0 {
@@ -54,14 +52,11 @@ fn maximal_cliques(elimination: Elimination) -> Cover {
 
   var cover = Cover(elimination.rows.size)
   for rank, node in elimination.order.nodes {
-    invariant cover.ids_at.size == elimination.rows.size and has_no_nesting(cover)
-    invariant covers_first_rows(cover, elimination, rank)
+    // No earlier clique lies within this one, since each has a node that went earlier.
+    invariant has_no_nesting(cover) and covers_first_rows(cover, elimination, rank)
 
     var clique = elimination.rows[node] + [node]
     sort_uniquely(edit clique)
-    prove every other: Int {
-      clique.has(other) == (other == node or elimination.rows[node].has(other))
-    }
 
     spec before = cover
     if cover.holder(clique) is none { cover.add(clique) }
@@ -78,7 +73,6 @@ fn graph_of(cover: Cover) -> Graph {
 
   var edges = List<(Int, Int)>(), tally = Tally(cover.ids_at.size)
   for node in 0..cover.ids_at.size {
-    invariant tally.counts.size == cover.ids_at.size
     invariant every a: Int, b: Int {
       edges.has((a, b)) == (a < node and a < b and cover.links(a, b))
     }
@@ -92,10 +86,6 @@ fn graph_of(cover: Cover) -> Graph {
       }
 
       if node < other { edges.push((node, other)) }
-    }
-
-    prove every other: Int { tally.nodes.has(other) == cover.links(node, other) } by {
-      prove (cover.shared(node, other) > 0) == cover.links(node, other)
     }
   }
 
@@ -139,8 +129,6 @@ fn Thinning.finds_waste(self, graph: Graph, node: Int) -> Bool {
 
   claim every other: Int {
     result or not (wastes(graph, @cover, node, other) or wastes(graph, @cover, other, node))
-  } by {
-    shares_both_ways(@cover, node, other)
   }
 
   claim never panics
@@ -161,6 +149,7 @@ fn Thinning.follow_waste(edit self, graph: Graph, node: Int, first: Int) {
 
   var id = first
   loop {
+    // The tally is kept right through each split.
     invariant @is_checking(graph, node) and is_at(@cover, node, id) and thins(@cover, old @cover)
     invariant weight(@cover) < weight(old @cover) or (id == first and identical(@cover, old @cover))
     decreases weight(@cover)
@@ -184,9 +173,7 @@ fn Thinning.split(edit self, graph: Graph, node: Int, id: Int) -> Int? {
   spec before = self
   clique = copy @cover.cliques[id]
   kept = @without_wasted(graph, node, clique)
-  prove every other in clique { kept.has(other) != wastes(graph, @cover, node, other) }
   if kept.size == clique.size { return none }
-  prove any other in clique { wastes(graph, @cover, node, other) }
   others = clique.filter(other => other != node)
   spec cut = Cut { id, node, kept, others }
   prove cut.fits(graph, @cover)
@@ -202,16 +189,11 @@ fn Thinning.split(edit self, graph: Graph, node: Int, id: Int) -> Int? {
     @cover.add(kept)
   }
 
-  prove cut.is_made(before.cover, dropped, halfway, @cover)
   proof cut_keeps_all(graph, cut, before.cover, dropped, halfway, @cover)
   prove every a: Int, b: Int {
     if wastes(graph, @cover, a, b) { @suspects.has(a) or @suspects.has(b) }
   } by {
     cut_changes_counts(cut, before.cover, dropped, halfway, @cover, a, b)
-    prove a == node
-      or b == node
-      or wastes(graph, before.cover, a, b)
-      or (others.has(a) and dropped.holds(others))
   }
 
   prove every other, count in @tally.counts { count == @cover.shared(node, other) } by {
@@ -262,14 +244,7 @@ fn Suspects.add_all(edit self, cover: Cover, nodes: [Int]) {
   claim every node: Int { @has(node) == ((old self).has(node) or nodes.has(node)) }
   claim never panics
 
-  for done, node in nodes {
-    invariant @is_waiting.size == old @is_waiting.size
-    invariant every other: Int {
-      @has(other) == ((old self).has(other) or nodes[..done].has(other))
-    }
-
-    @add(node, cover.ids_at[node].size)
-  }
+  for node in nodes { @add(node, cover.ids_at[node].size) }
 }
 
 fn Suspects.add(edit self, node: Int, cost: Int) {

@@ -28,7 +28,6 @@ proof fn order_adds_the_fill(graph: Graph, structure: Structure) {
   claim structure.order_fills(graph)
 
   order = structure.order.nodes.reversed()
-  prove is_backward(structure, order)
   prove every a: Int, b: Int {
     graph.joins_in_order(order, a, b) == structure.graph.joins(a, b)
   } by {
@@ -78,12 +77,6 @@ proof fn adds_only_fill(
     adds_only_fill(graph, structure, order, count - 1, a, b)
     adds_only_fill(graph, structure, order, count - 1, node, a)
     adds_only_fill(graph, structure, order, count - 1, node, b)
-    if a != b
-        and order[count..].has(a)
-        and order[count..].has(b)
-        and structure.graph.joins_both(node, a, b) {
-      later_neighbors_are_joined(structure, node, a, b)
-    }
   }
 }
 
@@ -92,8 +85,6 @@ proof fn later_neighbors_are_joined(structure: Structure, node: Int, a: Int, b: 
   claim if turn_of(structure, node) < min(turn_of(structure, a), turn_of(structure, b)) {
     structure.graph.joins(a, b)
   }
-
-  prove structure.graph.is_clique(structure.forest.earlier[node])
 }
 
 proof fn has_an_earlier_corner(graph: Graph, structure: Structure, a: Int, b: Int) {
@@ -114,7 +105,6 @@ proof fn has_an_earlier_corner(graph: Graph, structure: Structure, a: Int, b: In
   } by {
     later_neighbors_are_joined(structure, a, left, right)
     later_neighbors_are_joined(structure, b, left, right)
-    prove turn_of(structure, left) < turn or turn_of(structure, right) < turn
   }
 }
 
@@ -137,11 +127,11 @@ proof fn adds_due_edge(
     node = order[count - 1]
     prove structure.graph.joins_both(node, a, b)
       and count <= min(turn_of(structure, a), turn_of(structure, b))
+
+    // The node's own edges to the two ends were there by its turn.
     has_an_earlier_corner(graph, structure, node, a)
-    has_an_earlier_corner(graph, structure, node, b)
+    has_an_earlier_corner(graph, structure, node, b)  // This is the same for the other end.
     adds_due_edge(graph, structure, order, count - 1, node, a)
     adds_due_edge(graph, structure, order, count - 1, node, b)
-    prove order[count..][turn_of(structure, a) - count] == a
-    prove order[count..][turn_of(structure, b) - count] == b
   }
 }

@@ -77,12 +77,6 @@ proof fn rows_make_a_chordal_cover(cover: Cover, elimination: Elimination) {
   require has_no_nesting(cover), covers_first_rows(cover, elimination, elimination.done)
   claim is_chordal_cover(cover) and has_same_edges(cover, elimination)
 
-  prove every a: Int, b: Int {
-    if elimination.joins(a, b) { cover.links(a, b) }
-  } by {
-    prove holds_row(cover, elimination, a) and holds_row(cover, elimination, b)
-  }
-
   prove every nodes: Nodes {
     if is_clique(cover, nodes.items) { cover.holds(nodes.items) }
   } by {
@@ -104,7 +98,6 @@ proof fn a_row_holds(cover: Cover, elimination: Elimination, nodes: [Int]) {
     prove cover.links(node, node)
   }
 
-  prove holds_row(cover, elimination, first)
   prove every node in nodes { node == first or elimination.rows[first].has(node) } by {
     prove cover.links(first, node) and (node == first or elimination.joins(first, node))
   }

@@ -32,10 +32,9 @@ proof fn closes_corner(graph: Graph, order: Order, node: Int, a: Int, b: Int) {
 
   (rank, count) = (order.ranks[node], order.nodes.size)
   if rank < order.rank(a) and rank < order.rank(b) {
+    // The node had both edges when it went, so eliminating it joined their ends.
     gains_none_once_gone(graph, order, node, a, count)
-    gains_none_once_gone(graph, order, node, b, count)
-    prove order.nodes[rank + 1..][order.ranks[a] - rank - 1] == a
-    prove order.nodes[rank + 1..][order.ranks[b] - rank - 1] == b
+    gains_none_once_gone(graph, order, node, b, count)  // This is the same for the other edge.
     loses_none(graph, order.nodes, a, b, rank + 1, count)
   }
 }
@@ -73,7 +72,6 @@ proof fn reaches_the_top(
   claim joins(graph, order, order.nodes[top], later)
 
   if low < top {
-    prove closes(graph, order, order.nodes[low], order.nodes[parents[low]], later)
     reaches_the_top(graph, order, parents, parents[low], top, later)
   }
 }

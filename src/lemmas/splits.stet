@@ -93,16 +93,6 @@ proof fn is_only_clique(graph: Graph, cut: Cut, cover: Cover) {
       if clique.has(cut.node) and cut.removes(cut.node, other) { id == cut.id }
     }
   }
-
-  prove every id in 0..cover.cliques.size, other in cut.others {
-    if cover.cliques[id].has(cut.node)
-        and cover.cliques[id].has(other)
-        and not cut.kept.has(other) {
-      id == cut.id
-    }
-  } by {
-    has_other_clique(cover, cut.node, other, cut.id)
-  }
 }
 
 proof fn cut_removes_edges(
@@ -142,19 +132,6 @@ proof fn cut_makes_no_nesting(
     cut.is_made(before, dropped, halfway, after),
     has_no_nesting(before)
   claim has_no_nesting(after)
-
-  prove has_no_nesting(dropped)
-  prove every inner in dropped.cliques {
-    inner.size == 0 or not is_subset(inner, before.cliques[cut.id])
-  }
-
-  prove every inner in dropped.cliques {
-    inner.size == 0 or not (is_subset(inner, cut.others) or is_subset(inner, cut.kept))
-  }
-
-  taking_in(halfway, dropped, cut.others)
-  prove every inner in halfway.cliques { inner.size == 0 or not is_subset(inner, cut.kept) }
-  taking_in(after, halfway, cut.kept)
 }
 
 proof fn cut_loses_weight(
@@ -171,9 +148,6 @@ proof fn cut_loses_weight(
   size = before.cliques[cut.id].size
   outweighs_two(cut.kept.size, size)
   outweighs_two(cut.others.size, size)
-  prove weight(dropped) == weight(before) - weight_of(size)
-  prove weight(halfway) <= weight(dropped) + weight_of(cut.others.size)
-  prove weight(after) <= weight(halfway) + weight_of(cut.kept.size)
 }
 
 proof fn cut_keeps_a_clique(
@@ -193,8 +167,8 @@ proof fn cut_keeps_a_clique(
   taking_in(halfway, dropped, cut.others)
   taking_in(after, halfway, cut.kept)
   if not is_subset(nodes, before.cliques[cut.id]) {
+    // The clique that held them wasn't cut.
     prove dropped.holds(nodes)
-    prove halfway.holds(nodes)
   } else if nodes.has(cut.node) {
     prove every other in nodes { cut.kept.has(other) } by { prove after.links(cut.node, other) }
   } else {
@@ -250,13 +224,13 @@ proof fn no_hole_starts_at_the_cut(
 
   if is_hole(after, nodes) {
     prove is_path_from(before, nodes)
-    prove before.links(nodes[0], nodes[1])
     joins_along(before, nodes, 1, 2)
-    prove before.links(nodes[0], nodes[2])
     joins_along(before, nodes, 2, 3)
+
+    // The loop has no edge across it now, so the cut took this one.
     prove cut.removes(nodes[0], nodes[2])
     is_in_cut_clique(graph, cut, before, nodes[2], nodes[1])
-    is_in_cut_clique(graph, cut, before, nodes[2], nodes[3])
+    is_in_cut_clique(graph, cut, before, nodes[2], nodes[3])  // This is the other side.
     prove before.links(nodes[1], nodes[3])
   }
 }
@@ -286,7 +260,6 @@ proof fn joins_along(cover: Cover, nodes: [Int], from: Int, to: Int) {
     joins_along(cover, nodes, from, to + 1)
   } else if to > from + 1 {
     around = [nodes[0]] + nodes[from..=to]
-    prove every i in 1..around.size { around[i] == nodes[from + i - 1] }
     is_no_hole(cover, around)
   }
 }
@@ -298,7 +271,4 @@ proof fn is_in_cut_clique(graph: Graph, cut: Cut, cover: Cover, far: Int, third:
 
   is_only_clique(graph, cut, cover)
   is_held(cover, [cut.node, far, third])
-  prove any clique in cover.cliques {
-    clique.has(cut.node) and clique.has(far) and clique.has(third)
-  }
 }

@@ -30,7 +30,7 @@ spec fn has_no_nesting(cover: Cover) -> Bool {
   }
 }
 
-// Unlike a List, this may have any size.
+// Claims range over this, since it has no limit on its size, and a List has.
 spec data Nodes { items: List<Int> }
 
 spec fn is_clique(cover: Cover, nodes: [Int]) -> Bool {
@@ -64,17 +64,11 @@ spec fn has_no_hole(cover: Cover) -> Bool {
 proof fn is_held(cover: Cover, nodes: [Int]) {
   require has_every_clique(cover), is_clique(cover, nodes)
   claim cover.holds(nodes)
-
-  named = Nodes { items: nodes }
-  prove cover.holds(named.items)
 }
 
 proof fn is_no_hole(cover: Cover, nodes: [Int]) {
   require has_no_hole(cover)
   claim not is_hole(cover, nodes)
-
-  named = Nodes { items: nodes }
-  prove not is_hole(cover, named.items)
 }
 
 spec fn covers_graph(cover: Cover, graph: Graph) -> Bool {
@@ -144,23 +138,9 @@ proof fn outweighs_two(small: Int, large: Int) {
   if small < large - 1 { outweighs_two(small, large - 1) }
 }
 
-proof fn shares_both_ways(cover: Cover, a: Int, b: Int) {
-  claim cover.shared(a, b) == cover.shared(b, a)
-
-  count_same(
-    cover.cliques,
-    clique => clique.has(a) and clique.has(b),
-    clique => clique.has(b) and clique.has(a),
-  )
-}
-
 proof fn waste_is_in_a_clique(graph: Graph, cover: Cover, node: Int, other: Int) {
   require 0 <= node < cover.ids_at.size, wastes(graph, cover, node, other)
   claim any id in cover.ids_at[node] { has_waste(graph, cover, node, id) }
-
-  if cover.cliques.find_where(clique => clique.has(node) and clique.has(other)) is some(id) {
-    prove cover.ids_at[node].has(id) and has_waste(graph, cover, node, id)
-  }
 }
 
 proof fn is_a_completion(graph: Graph, state: Thinning, completed: Graph) {
@@ -170,12 +150,10 @@ proof fn is_a_completion(graph: Graph, state: Thinning, completed: Graph) {
   claim completed.completes(graph)
 
   cover = state.cover
-  prove has_no_nesting(cover) and has_every_clique(cover) and has_no_hole(cover)
   prove every nodes: List<Int> { not completed.is_hole(nodes) } by { is_no_hole(cover, nodes) }
   prove every a: Int, b: Int {
     if completed.joins(a, b) and not graph.joins(a, b) { completed.needs_edge(a, b) }
   } by {
-    prove not wastes(graph, cover, a, b)
     if cover.cliques.find_where(clique => clique.has(a) and clique.has(b)) is some(i) {
       has_other_clique(cover, a, b, i)
       prove every j in 0..cover.cliques.size {
@@ -194,11 +172,6 @@ proof fn has_other_clique(cover: Cover, a: Int, b: Int, id: Int) {
   claim (cover.shared(a, b) > 1) == any j in 0..cover.cliques.size {
     j != id and cover.cliques[j].has(a) and cover.cliques[j].has(b)
   }
-
-  rest = cover.cliques.with_item_at(id, [])
-  count_with(cover.cliques, id, [], clique => clique.has(a) and clique.has(b))
-  count_range(rest, clique => clique.has(a) and clique.has(b))
-  prove every j in 0..cover.cliques.size { j == id or rest[j] == cover.cliques[j] }
 }
 
 // One clique has a node that the other lacks, and that isn't joined to all of the other.
@@ -210,21 +183,16 @@ proof fn two_cliques_need_an_edge(graph: Graph, cover: Cover, a: Int, b: Int, i:
   claim graph.needs_edge(a, b)
 
   (this, that) = (cover.cliques[i], cover.cliques[j])
-  prove not is_subset(that, this)
   if that.first_where(node => not this.has(node)) is some(left) {
     if this.first_where(node => not cover.links(left, node)) is some(right) {
       prove cover.links(left, a)
         and cover.links(left, b)
         and cover.links(right, a)
         and cover.links(right, b)
-      prove cover.links(left, left)
       prove graph.joins_both(left, a, b) and graph.joins_both(right, a, b)
     } else {
-      larger = this + [left]
-      is_held(cover, larger)
-      prove every clique in cover.cliques {
-        if is_subset(larger, clique) { is_subset(this, clique) and clique.has(left) }
-      }
+      // This can't be, since some other clique would hold all of this one.
+      is_held(cover, this + [left])
     }
   }
 }
