@@ -131,7 +131,9 @@ pub fn Elimination.eliminate(edit self, node: Int) {
     @made.drop(id)
   }
 
+  spec dropped = @made
   @made.add(@rows[node])
+  proof replaces_cliques(before.made, dropped, @made, node, @rows[node])
   @order.move(node, @done)
   @done += 1
   prove every other: Int {
@@ -147,13 +149,24 @@ pub fn Elimination.eliminate(edit self, node: Int) {
   }
 
   prove every a: Int, b: Int {
-    if a != node and b != node {
-      @made.links(a, b) == (before.made.links(a, b) or (@rows[node].has(a) and @rows[node].has(b)))
-    }
+    @joins(a, b) == (before.joins(a, b) or (a != b and @rows[node].has(a) and @rows[node].has(b)))
+  }
+}
+
+proof fn replaces_cliques(before: Cover, dropped: Cover, after: Cover, node: Int, row: [Int]) {
+  require dropped.cliques.size == before.cliques.size, after.cliques == dropped.cliques + [row]
+  require every id, clique in before.cliques {
+    dropped.cliques[id] == if clique.has(node) { [] } else { clique }
   }
 
-  prove every a: Int, b: Int {
-    @joins(a, b) == (before.joins(a, b) or (a != b and @rows[node].has(a) and @rows[node].has(b)))
+  require every other: Int {
+    if other != node and before.links(node, other) { row.has(other) }
+  }
+
+  claim every a: Int, b: Int {
+    if a != node and b != node {
+      after.links(a, b) == (before.links(a, b) or (row.has(a) and row.has(b)))
+    }
   }
 }
 
