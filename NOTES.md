@@ -3,6 +3,9 @@
 ## Open questions about the spec
 - With a caller's order, how little fill is wanted? Several minimal fills may lie within what the
   order adds, and we take it that any of them will do.
+- Must a large mesh take only seconds in any order that a caller gives? We take it that it needn't
+  where the order leaves tens of millions of fill edges, or much waste among large cliques. README.md
+  gives such shapes: a 30 by 30 by 30 grid takes 3 s with no order, and 35 s row by row.
 
 ## Rules that must always hold
 1. If my graph is refused, I'm shown a loop of at least four of its nodes with no edge across it.
@@ -36,4 +39,5 @@
 - With no order, the fill is about as small as always eliminating a node with the fewest remaining
   neighbors leaves: at most 10,000 edges for a 30 by 30 grid, and 1,500,000 for 200 by 200.
 - Completing a mesh of tens of thousands of nodes, a long ring or a sparse graph with a hub takes
-  seconds at most. A chordal graph takes about as long as recognizing it.
+  seconds at most, except in the poor orders above. A chordal graph takes about as long as
+  recognizing it.

@@ -3,6 +3,7 @@ A Stet package that recognizes chordal graphs, in which every loop of four or mo
 across it. Given a graph, it returns either a *hole*, which is a loop with no such edge, or a checked
 structure. The structure gives exact answers to problems that are hard on other graphs: the maximal
 cliques, a best coloring and a heaviest independent set. It also says which edges are safe to add.
+A graph that isn't chordal can be [completed](#completing-a-graph), by adding few edges.
 
 Add it to a project with `stet add PATH/TO/THIS/FOLDER graphs/chordal`, and then:
 
@@ -36,6 +37,8 @@ demo/main.stet is a longer example, which gives registers to a program's variabl
 | `graph.with_edge(a, b)` | A copy with that edge added. It fails in the same ways. |
 | `graph.node_count()`, `nodes()`, `neighbors(node)`, `has_edge(a, b)` | What's in the graph. |
 | `recognize(graph)` | `:chordal(structure)`, or `:hole(nodes)` with the nodes in order around the loop. |
+| `complete(graph)` | The `fill`, which is edges that make the graph chordal, and the `structure` of the graph with them. |
+| `complete_in_order(graph, order)` | The same, with only edges that eliminating in that order would add. It fails with `BadOrder` unless the order has each node once. |
 | `structure.graph` | The graph that was recognized. |
 | `structure.elimination_order()` | An order in which each node's later neighbors form a clique. |
 | `structure.maximal_cliques()` | Each clique that no node could be added to. |
@@ -52,6 +55,36 @@ call `recognize` on the new graph and ask again.
 `neighbors`, `is_safe_edge` and `safe_partners` panic if they're given a number that isn't a node, as
 a list does with a bad index. `Graph` panics on a negative count, and takes memory for every node, so
 check a count that comes from outside.
+
+## Completing a graph
+To *eliminate* a node, as a sparse solver does, is to join every two of its remaining neighbors and
+then take it out. The edges that this adds are the *fill*, and they make any graph chordal.
+
+```stet
+import graphs/chordal { Graph, complete, complete_in_order }
+
+fn main() {
+  // A square, with a tail at node 0.
+  graph = Graph(5, [(0, 1), (1, 2), (2, 3), (3, 0), (0, 4)])
+  completion = complete(graph)
+  Console.print("{completion.fill}")  // [(1, 3)]
+  Console.print("{completion.structure.elimination_order()}")  // [2, 4, 3, 1, 0]
+
+  // This order would also add (1, 4), (2, 4) and (3, 4), which are waste.
+  Console.print("{complete_in_order(graph, [0, 1, 2, 3, 4]).fill}")  // [(1, 3)]
+}
+```
+
+The fill is *minimal*: without any one of its edges, the graph isn't chordal. It isn't always the
+smallest possible. Eliminating your graph in the structure's order, which may differ from one that
+you gave, adds exactly that fill. With no order, the package always eliminates a node with the
+fewest remaining neighbors, and then takes out the waste.
+
+**The structure's answers are about the completed graph.** Its colorings and independent sets are
+valid for your original graph, but may not be the best there. Its cliques may use fill edges.
+
+A `BadOrder` is `:wrong_length(entry_count, node_count)` if the length is wrong. Otherwise it's
+`:unknown_node(entry)` or `:repeated_node(node)`, for the first entry that's at fault.
 
 ## Speed
 Recognition, cliques, coloring and independent sets take time linear in the graph's size, apart from
@@ -71,6 +104,33 @@ but listing them took 0.5 s, 2 s and 9 s for m of 5,000, 10,000 and 20,000. On t
 On a graph of a million nodes and ten million edges, numbered at random, one core took about 1 s to
 build it, 2 s to recognize it, 0.2 s each for the cliques, the coloring and an independent set, and
 2 s to list its million safe edges, in under 1 GB. test/large_graphs.stet times other shapes too.
+
+### Completion
+A chordal graph takes about as long as recognizing it, with or without an order. Others took these
+times on one core, and memory was usually 70 to 100 bytes for each fill edge of a large mesh.
+
+| Graph | Order | Fill edges | Time |
+|-|-|-:|-:|
+| 200 by 200 grid | none | 1,102,686 | 0.4 s |
+| The same, numbered at random | none | 1,127,788 | 0.7 s |
+| 200 by 200 grid | row by row | 7,860,898 | 3 s |
+| 200 by 200 grid | random | 2,959,068 | 2 s |
+| 1,000 by 1,000 grid | none | 56,103,006 | 41 s |
+| 30 by 30 by 30 grid | none | 6,002,317 | 3 s |
+| Ring of 100,000 | none | 99,997 | 0.1 s |
+| That ring and a hub | none, or the hub first | 99,997 | 0.1 s |
+
+**It's slow where the completed graph has many large cliques that overlap,** since the search for
+waste takes time for each pair of nodes in each of them. A poor order makes those, and also more
+waste to take out:
+- The 30 by 30 by 30 grid, row by row, got 23 million fill edges in 35 s. A 25 by 25 by 25 grid in a
+  random order got 17 million in 67 s, and took 4.5 GB.
+- A sparse graph of 15,000 nodes with many hubs, grown by joining each new node to two popular ones
+  and eliminated newest first, got 2.4 million in 9 s. With no order, twice as many nodes took 2 s.
+
+**The fill itself can be quadratic,** and then so are time and memory. A random graph of 20,000 nodes
+and 60,000 edges got 25 million fill edges in 11 s, with no order. If two hubs share 10,000 neighbors
+and your order starts with a hub, the only fill within it has 50 million.
 
 ## How far to trust it
 The claims use the definitions in src/definitions.stet.
@@ -95,22 +155,35 @@ The claims use the definitions in src/definitions.stet.
   heavier (or, for the largest, larger).
 - A missing edge is called safe if and only if the graph is still chordal with it, whether you ask
   about one edge or list them.
+- Every graph has a completion, which is chordal and is exactly your graph plus the fill. The fill
+  has only edges that you lacked, in rising order, each once and with its lower node first.
+- Without any one fill edge, the graph isn't chordal. A chordal graph gets no fill, and none joins
+  two separate pieces.
+- If you give an order, each fill edge is one that eliminating in that order would add. An order is
+  refused just when it doesn't have each node once, and the `BadOrder` holds its first fault.
+- A completion's structure is identical to the one that you get by adding the fill yourself and
+  calling `recognize`, and eliminating your graph in its order adds exactly the fill. The order of
+  your edges makes no difference to a completion.
 - Every call in the table above ends, and without a panic, given nodes that exist and a count that
   isn't negative.
 
 **Where the proofs stop.** They assume that memory doesn't run out, and that Stet's standard library
 keeps its own claims. They show that a call ends, but not how soon. They don't say which hole you're
-shown, or which of several equally good answers you get.
+shown, or which of several equally good answers you get, or how small a minimal fill is.
 
 **Checked on every call:** `neighbors`, `is_safe_edge` and `safe_partners` check that they're given
-nodes. `recognize` also checks a hole before it returns one, and that check is proved to pass.
+nodes. `recognize` also checks a hole before it returns one, and a completed graph gets its structure
+from `recognize`. Both of those checks are proved to pass.
 
 **Only tested:**
 - That the definitions mean what the textbooks do. The answers are compared with brute force on
   every graph of up to six nodes, and the numbers of graphs accepted with the published ones, up to
-  seven nodes.
+  seven nodes. Completions of those small graphs are checked against a plain elimination.
+- That with no order a node with the fewest remaining neighbors goes next, and how much fill that
+  leaves on grids.
 - That those three calls panic on a number that isn't a node.
-- The messages of `BadEdge` and `WrongWeightCount`.
+- The messages of `BadEdge`, `BadOrder` and `WrongWeightCount`.
 - The speeds above. test/speed.stet sets time limits on chordal graphs with hubs and large cliques.
   test/large_graphs.stet checks answers on graphs of up to a million nodes, some with a hole deep
-  inside, and only prints their times.
+  inside, and only prints their times. test/completion.stet gives each of its meshes, rings and
+  hubs 10 s. The slow shapes of completion, and the grid of a million nodes, were timed by hand.

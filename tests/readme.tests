@@ -1,4 +1,4 @@
-import chordal { Graph, IndependentSet }
+import chordal { Graph, IndependentSet, complete, complete_in_order }
 import ./samples { structure_of }
 
 test "the example in README.md gets the answers that it shows" {
@@ -8,4 +8,12 @@ test "the example in README.md gets the answers that it shows" {
   expect structure.heaviest_independent_set([1, 2, 9, 5, 1])
     == IndependentSet { nodes: [2, 4], weight: 10 }
   expect structure.safe_edges() == [(0, 3), (1, 3), (2, 4)]
+}
+
+test "the example of completion in README.md gets the answers that it shows" {
+  graph = Graph(5, [(0, 1), (1, 2), (2, 3), (3, 0), (0, 4)])
+  completion = complete(graph)
+  expect completion.fill == [(1, 3)]
+  expect completion.structure.elimination_order() == [2, 4, 3, 1, 0]
+  expect complete_in_order(graph, [0, 1, 2, 3, 4]).fill == [(1, 3)]
 }
