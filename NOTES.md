@@ -1,11 +1,10 @@
 # Notes
 
 ## Open questions about the spec
-- With a caller's order, how little fill is wanted? Several minimal fills may lie within what the
-  order adds, and we take it that any of them will do.
-- Must a large mesh take only seconds in any order that a caller gives? We take it that it needn't
-  where the order leaves tens of millions of fill edges, or much waste among large cliques. README.md
-  gives such shapes: a 30 by 30 by 30 grid takes 3 s with no order, and 35 s row by row.
+- When an edge is added, how far "can" the old fill carry over? Rule 9 comes first, so old fill that
+  the edge makes needless is dropped, even if the edge was safe. We take it that all of the old fill
+  has to stay whenever some result within the rules keeps it all. Where none does, we don't search
+  for the result that keeps the very most.
 
 ## Rules that must always hold
 1. If my graph is refused, I'm shown a loop of at least four of its nodes with no edge across it.
@@ -18,7 +17,11 @@
 7. My graph is always either accepted or refused. Asking never panics or hangs.
 8. My completed graph is chordal, and is exactly my graph plus the fill that I'm shown.
 9. No fill edge is wasted: without any one of them, the graph isn't chordal.
-10. If I give an order, I never get an edge that my order wouldn't have added.
+10. If I complete my graph in an order, that call never gives me an edge that my order wouldn't have
+    added. The order doesn't limit the fill once I add an edge.
+11. If the edge that I add to a completion was mine already, was fill or was safe, I get no new fill
+    edge.
+12. Every new fill edge touches an end of the edge that I added.
 
 ## Other rules
 - A hole isn't always the graph's shortest, and may start at any of its nodes.
@@ -36,8 +39,16 @@
 - An order must have each node exactly once, even for a chordal graph. A wrong length is reported
   first, with both counts. Otherwise the failure holds the first entry that isn't a node or that
   repeats an earlier one (the entry itself, and not its position), and says which.
+- Any minimal fill within what a caller's order adds will do.
 - With no order, the fill is about as small as always eliminating a node with the fewest remaining
   neighbors leaves: at most 10,000 edges for a 30 by 30 grid, and 1,500,000 for 200 by 200.
 - Completing a mesh of tens of thousands of nodes, a long ring or a sparse graph with a hub takes
-  seconds at most, except in the poor orders above. A chordal graph takes about as long as
-  recognizing it.
+  seconds at most, except in the poor orders that README.md lists. A chordal graph takes about as
+  long as recognizing it.
+- Adding an edge to a completion gives a completion of the caller's graph with that edge, so rules 8
+  and 9 hold of it. The old one stays usable. A bad edge fails as it does for a graph.
+- Adding an edge that the graph had changes nothing. One that was fill leaves the fill, and the
+  structure stays as it was. Any other that isn't safe brings some new fill.
+- The same completion and edge always give the same result, whichever end is named first.
+- Adding an edge to a completed mesh of tens of thousands of nodes takes seconds at most, except
+  after those poor orders.
