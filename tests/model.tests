@@ -77,3 +77,19 @@ pub fn fill_of_order(graph: Graph, order: [Int]) -> List<(Int, Int)> {
 
   fill.sorted()
 }
+
+// Returns `a`, `b` and each node of a path between them that has no edge across it.
+pub fn nodes_between(graph: Graph, a: Int, b: Int) -> List<Int> {
+  var found = Set.of([a, b]), paths: List<List<Int>> = [[a]]
+  while paths.pop() is some(path) {
+    last = path.size - 1
+    if path[last] == b { found.extend(path) }
+    for next in graph.neighbors(path[last]) {
+      if path[..last].all(node => node != next and not graph.has_edge(node, next)) {
+        paths.push(path + [next])
+      }
+    }
+  }
+
+  found.keys().sorted()
+}
