@@ -22,26 +22,57 @@ pub fn thinned(graph: Graph, elimination: Elimination) -> Graph {
   claim never panics
   claim terminates
 
+  cover = thin(graph, maximal_cliques(elimination), graph.nodes())
+  completed = graph_of(cover)
+  proof is_a_completion(graph, cover, completed)
+  completed
+}
+
+// Returns the edges to take out of a chordal graph with these maximal cliques, so that it has only
+// as much fill as the smaller graph needs. Each edge that could go now has to have an end among the
+// suspects, and the search only spreads from there as far as the waste does.
+pub fn waste(
+  graph: Graph,
+  chordal: Graph,
+  cliques: [List<Int>],
+  suspects: [Int],
+) -> List<(Int, Int)> {
+  var cover = Cover(graph.node_count())
+  for clique in cliques { cover.add(clique) }
+
+  lost_edges(chordal, thin(graph, cover, suspects))
+}
+
+fn thin(graph: Graph, take cover: Cover, suspects: [Int]) -> Cover {
   var state = Thinning {
-    cover: maximal_cliques(elimination),
+    cover,
     tally: Tally(graph.node_count()),
     suspects: Suspects(graph.node_count()),
   }
 
-  state.suspects.add_all(state.cover, graph.nodes())
-  prove every node in 0..graph.node_count() { state.suspects.is_waiting[node] }
-
-  spec first = state.cover
+  state.suspects.add_all(state.cover, suspects)
   while state.suspects.by_cost.size > 0 {
-    invariant state.is_sound(graph) and lies_within(state.cover, first)
+    invariant state.is_sound(graph) and lies_within(state.cover, old cover)
     decreases (weight(state.cover), state.suspects.by_cost.size)
 
     state.check_a_suspect(graph)
   }
 
-  completed = graph_of(state.cover)
-  proof is_a_completion(graph, state, completed)
-  completed
+  state.cover
+}
+
+// Only a node of a clique that was dropped can have lost an edge.
+fn lost_edges(chordal: Graph, cover: Cover) -> List<(Int, Int)> {
+  var lost = List<(Int, Int)>(), tally = Tally(cover.ids_at.size)
+  for node, ids in cover.ids_at {
+    if ids.all(id => not cover.cliques[id].is_empty()) { continue }
+    tally.count(cover, node)
+    for other in chordal.neighbors(node) {
+      if node < other and tally.counts[other] == 0 { lost.push((node, other)) }
+    }
+  }
+
+  lost
 }
 
 fn maximal_cliques(elimination: Elimination) -> Cover {

@@ -143,13 +143,12 @@ proof fn waste_is_in_a_clique(graph: Graph, cover: Cover, node: Int, other: Int)
   claim any id in cover.ids_at[node] { has_waste(graph, cover, node, id) }
 }
 
-proof fn is_a_completion(graph: Graph, state: Thinning, completed: Graph) {
-  require state.is_sound(graph),
-    state.suspects.by_cost.size == 0,
-    is_graph_of(completed, state.cover)
+proof fn is_a_completion(graph: Graph, cover: Cover, completed: Graph) {
+  require is_chordal_cover(cover), covers_graph(cover, graph), is_graph_of(completed, cover)
+  require graph.node_count() == cover.ids_at.size
+  require every a: Int, b: Int { not wastes(graph, cover, a, b) }
   claim completed.completes(graph)
 
-  cover = state.cover
   prove every nodes: List<Int> { not completed.is_hole(nodes) } by { is_no_hole(cover, nodes) }
   prove every a: Int, b: Int {
     if completed.joins(a, b) and not graph.joins(a, b) { completed.needs_edge(a, b) }
