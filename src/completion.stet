@@ -88,7 +88,10 @@ fn without_waste(graph: Graph, elimination: Elimination) -> Completion {
   claim never panics
   claim terminates
 
-  completed = thinning.thinned(graph, elimination)
+  completion_from(graph, thinning.thinned(graph, elimination))
+}
+
+fn completion_from(graph: Graph, take completed: Graph) -> Completion {
   :chordal(structure) = recognize(completed) else panic("thinning keeps a graph chordal")
   proof order_adds_the_fill(graph, structure)
   proof needed_edges_are_missed(structure.graph)

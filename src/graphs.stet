@@ -77,7 +77,33 @@ pub fn Graph.with_edge(self, a: Int, b: Int) -> Graph fails BadEdge {
   Graph { adjacent }
 }
 
-fn check_edge(node_count: Size, a: Int, b: Int) fails BadEdge {
+// Returns the graph with the hub joined to each of these nodes, apart from itself.
+pub fn with_hub(graph: Graph, hub: Int, nodes: [Int]) -> Graph {
+  var adjacent = graph.adjacent
+  for node in nodes {
+    if node == hub { continue }
+    add_uniquely(edit adjacent[node], hub)
+    adjacent[hub].push(node)
+  }
+
+  sort_uniquely(edit adjacent[hub])
+  Graph { adjacent }
+}
+
+// Returns the graph without whichever of these edges it has.
+pub fn without_edges(graph: Graph, edges: [(Int, Int)]) -> Graph {
+  cut = Graph(graph.node_count(), edges.filter(((a, b)) => graph.has_edge(a, b))) catch _ {
+    panic("each edge joins two nodes")
+  }
+
+  adjacent = List.filled_by(graph.node_count(), node => {
+    graph.adjacent[node].filter(other => not cut.has_edge(node, other))
+  })
+
+  Graph { adjacent }
+}
+
+pub fn check_edge(node_count: Size, a: Int, b: Int) fails BadEdge {
   if not (0 <= a < node_count and 0 <= b < node_count) { fail :unknown_node(a, b) }
 
   // A node that's its own neighbor could have no color at all.

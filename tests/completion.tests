@@ -7,7 +7,7 @@ import ./samples {
 }
 
 // Checks what holds of every completion, by trying each fill edge and by the model of elimination.
-fn expect_completes(graph: Graph, completion: Completion) {
+pub fn expect_completes(graph: Graph, completion: Completion) {
   Completion { fill, structure } = completion
   edges = edges_of(graph)
   expect fill == edges_of(structure.graph).filter(edge => not edges.has(edge))

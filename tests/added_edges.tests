@@ -1,0 +1,100 @@
+import chordal { Completion, Graph, complete, complete_in_order }
+import random
+import ./completion { expect_completes }
+import ./samples {
+  each_small_graph, edges_of, pairs, random_graph, random_order, random_sparse_graph, ring,
+}
+
+fn in_rising_order(node_count: Size, edges: [(Int, Int)]) -> Completion {
+  graph = Graph(node_count, edges)
+  complete_in_order(graph, graph.nodes())
+}
+
+fn expect_same_structure(this: Completion, that: Completion) {
+  expect edges_of(this.structure.graph) == edges_of(that.structure.graph)
+  expect this.structure.elimination_order() == that.structure.elimination_order()
+}
+
+// Checks each rule of adding an edge to a completion of this graph, and returns the new completion.
+fn expect_adds(graph: Graph, before: Completion, a: Int, b: Int) -> Completion {
+  after = before.with_edge(a, b)
+  expect_completes(graph.with_edge(a, b), after)
+  expect before.with_edge(b, a).fill == after.fill
+
+  new_fill = after.fill.filter(edge => not before.fill.has(edge))
+  expect new_fill.all(((x, y)) => x == a or x == b or y == a or y == b)
+  if before.structure.graph.has_edge(a, b) {
+    expect after.fill == before.fill.filter(edge => edge != (a, b) and edge != (b, a))
+    expect_same_structure(after, before)
+  } else {
+    expect new_fill.is_empty() == before.structure.is_safe_edge(a, b)
+  }
+
+  after
+}
+
+test "an edge that was fill leaves it, and the old completion is as it was" {
+  first = in_rising_order(5, ring(0, 5))
+  second = first.with_edge(4, 1)
+  expect second.fill == [(2, 4)]
+  expect_same_structure(second, first)
+  expect second.with_edge(4, 2).fill == []
+  expect first.fill == [(1, 4), (2, 4)]
+}
+
+test "an edge that the graph had changes nothing, and a bad one is refused" {
+  first = in_rising_order(5, ring(0, 5))
+  expect first.with_edge(1, 0).fill == first.fill
+  expect_same_structure(first.with_edge(1, 0), first)
+  expect first.with_edge(0, 5) fails :unknown_node(0, 5)
+  expect first.with_edge(-1, 0) fails :unknown_node(-1, 0)
+  expect first.with_edge(2, 2) fails :self_loop(2)
+  expect first.with_edge(7, 7) fails :unknown_node(7, 7)
+  expect complete(Graph(0, [])).with_edge(0, 1) fails :unknown_node(0, 1)
+}
+
+test "a safe edge brings no fill" {
+  after = in_rising_order(5, ring(0, 4) + [(0, 4)]).with_edge(1, 4)
+  expect after.fill == [(1, 3)]
+  expect after.structure.maximal_cliques().sorted() == [[0, 1, 3], [0, 1, 4], [1, 2, 3]]
+}
+
+test "closing a path brings fill at the edge's ends" {
+  path = complete(Graph(5, [(0, 1), (1, 2), (2, 3), (3, 4)]))
+  fill = path.with_edge(0, 4).fill
+  expect fill == [(0, 2), (0, 3)] or fill == [(0, 2), (2, 4)] or fill == [(1, 4), (2, 4)]
+  expect path.with_edge(4, 0).fill == fill
+}
+
+test "another piece keeps its fill" {
+  before = in_rising_order(8, ring(0, 4) + [(4, 5), (5, 6), (6, 7)])
+  expect before.fill == [(1, 3)]
+  fill = before.with_edge(4, 7).fill
+  expect fill == [(1, 3), (4, 6)] or fill == [(1, 3), (5, 7)]
+  expect before.with_edge(0, 4).fill == [(1, 3)]
+}
+
+test "fill that the edge makes needless is dropped, even if the edge was safe" {
+  square = in_rising_order(4, ring(0, 4))
+  expect square.fill == [(1, 3)] and square.structure.is_safe_edge(0, 2)
+  expect square.with_edge(0, 2).fill == []
+}
+
+test "any edge can be added to a completion of every small graph" {
+  each_small_graph(5, graph => {
+    before = complete_in_order(graph, graph.nodes())
+    for (a, b) in pairs(graph.node_count()) { _ = expect_adds(graph, before, a, b) }
+  })
+}
+
+test "larger graphs take one edge after another" (seed: u32) {
+  var rng = random.new(seed)
+  for start in [random_graph(edit rng, 10), random_sparse_graph(edit rng, 20)] {
+    var graph = start, completion = complete_in_order(start, random_order(edit rng, start))
+    for _ in 0..6 {
+      ends = random_order(edit rng, graph)
+      completion = expect_adds(graph, completion, ends[0], ends[1])
+      graph = graph.with_edge(ends[0], ends[1])
+    }
+  }
+}
