@@ -1,8 +1,9 @@
-import chordal { Completion, Graph, complete, complete_in_order }
+import chordal { Completion, Graph, complete, complete_in_order, recognize }
 import random
 import ./completion { expect_completes }
 import ./samples {
-  each_small_graph, edges_of, pairs, random_graph, random_order, random_sparse_graph, ring,
+  each_small_graph, edges_of, graph_of, pairs, random_graph, random_order, random_sparse_graph,
+  ring,
 }
 
 fn in_rising_order(node_count: Size, edges: [(Int, Int)]) -> Completion {
@@ -78,6 +79,58 @@ test "fill that the edge makes needless is dropped, even if the edge was safe" {
   square = in_rising_order(4, ring(0, 4))
   expect square.fill == [(1, 3)] and square.structure.is_safe_edge(0, 2)
   expect square.with_edge(0, 2).fill == []
+}
+
+test "the new fill goes at the end that keeps the old" {
+  // The square 0 1 2 3, with a tail 2 4 5. New fill at node 0 would take (0, 2), and waste (1, 3).
+  edges = ring(0, 4) + [(2, 4), (4, 5)]
+  before = in_rising_order(6, edges)
+  expect before.fill == [(1, 3)]
+  expect before.with_edge(0, 5).fill == [(1, 3), (1, 5), (2, 5), (3, 5)]
+
+  mirrored = complete_in_order(Graph(6, edges.map(((a, b)) => (5 - a, 5 - b))), [5, 4, 3, 2, 1, 0])
+  expect mirrored.with_edge(0, 5).fill == [(0, 2), (0, 3), (0, 4), (2, 4)]
+}
+
+test "if both ends keep the old fill, the one that needs less new fill is used" {
+  // Node 5 is joined to both 3 and 4 already, and node 0 to neither.
+  before = in_rising_order(6, [(0, 1), (1, 2), (2, 3), (2, 4), (3, 4), (3, 5), (4, 5)])
+  expect before.with_edge(0, 5).fill == [(1, 5), (2, 5)]
+}
+
+// Tries every set of new edges at the two ends.
+fn can_keep_all_fill(graph: Graph, before: Completion, a: Int, b: Int) -> Bool {
+  own = edges_of(graph) + [(a, b)]
+  allowed = pairs(graph.node_count()).filter(((x, y)) => {
+    (x == a or x == b) != (y == a or y == b) and not before.structure.graph.has_edge(x, y)
+  })
+
+  for chosen in 0..1 << allowed.size {
+    var fill = before.fill
+    for bit, edge in allowed {
+      if ((chosen >> bit) & 1) == 1 { fill.push(edge) }
+    }
+
+    if is_minimal_fill(graph.node_count(), own, fill) { return true }
+  }
+
+  false
+}
+
+fn is_minimal_fill(node_count: Size, own: [(Int, Int)], fill: [(Int, Int)]) -> Bool {
+  recognize(graph_of(node_count, own + fill)) is :chordal(_) and fill.all(left_out => {
+    recognize(graph_of(node_count, own + fill.filter(edge => edge != left_out))) is :hole(_)
+  })
+}
+
+test "old fill is only lost where no result could keep it all" (seed: u32) {
+  var rng = random.new(seed)
+  graph = graph_of(8, ring(0, 5) + pairs(8).filter(_ => rng.below(5) == 0))
+  before = complete_in_order(graph, random_order(edit rng, graph))
+  for (a, b) in pairs(8).filter(((x, y)) => not before.structure.graph.has_edge(x, y)) {
+    fill = before.with_edge(a, b).fill
+    expect before.fill.all(edge => fill.has(edge)) or not can_keep_all_fill(graph, before, a, b)
+  }
 }
 
 test "any edge can be added to a completion of every small graph" {
