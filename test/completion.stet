@@ -1,4 +1,5 @@
-// Completes large graphs, and fails if one gets too much fill or takes too long.
+// Completes large graphs and adds edges to them, and fails if one gets too much fill or takes too
+// long.
 
 import chordal { Completion, Graph, complete, complete_in_order, recognize }
 import random
@@ -52,23 +53,23 @@ fn renumbered(edges: Edges) -> Graph {
   graph_of(edges.map(((a, b)) => (numbers[a], numbers[b])))
 }
 
-// Returns the size of the fill. The work gets three tries, in case the machine stalls.
-fn fill_size(name: Str, work: fn() -> Completion) -> Size {
+// The work gets three tries, in case the machine stalls.
+fn timed(name: Str, work: fn() -> Completion) -> Completion {
   for _ in 0..3 {
     start = Clock.monotonic()
-    size = work().fill.size
+    completion = work()
     spent = Clock.monotonic() - start
-    Console.print("{name}: {size.with_commas()} fill edges in {spent.ms()} ms")
-    if spent < 10s { return size }
+    Console.print("{name}: {completion.fill.size.with_commas()} fill edges in {spent.ms()} ms")
+    if spent < 10s { return completion }
   }
 
   panic("{name} took too long")
 }
 
-fn own_fill(name: Str, graph: Graph) -> Size { fill_size(name, () => complete(graph)) }
+fn own_fill(name: Str, graph: Graph) -> Size { timed(name, () => complete(graph)).fill.size }
 
 fn fill_within(name: Str, graph: Graph, order: [Int]) -> Size {
-  fill_size(name, () => complete_in_order(graph, order) catch e { panic("{e}") })
+  timed(name, () => complete_in_order(graph, order) catch e { panic("{e}") }).fill.size
 }
 
 fn check(is_right: Bool) {
@@ -116,6 +117,50 @@ fn expect_as_quick_as_recognizing(graph: Graph) {
   panic("a chordal graph took too long")
 }
 
+// Returns the old fill that was lost, and the new fill, after checking where that is.
+fn add_edge(name: Str, before: Completion, a: Int, b: Int) -> (Edges, Edges) {
+  after = timed("{name}, with ({a}, {b})", () => before.with_edge(a, b) catch e { panic("{e}") })
+  lost = before.fill.filter(((x, y)) => not after.structure.graph.has_edge(x, y))
+  added = after.fill.filter(((x, y)) => not before.structure.graph.has_edge(x, y))
+  Console.print("  lost {lost.size.with_commas()} and added {added.size.with_commas()}")
+  if not added.all(((x, y)) => x == a or x == b or y == a or y == b) {
+    panic("some new fill is away from the edge")
+  }
+
+  (lost, added)
+}
+
+fn close_a_path_beside_a_grid() {
+  path = band(1000, 1).map(((a, b)) => (a + 40_000, b + 40_000))
+  before = complete(graph_of(mesh(200, 2) + path))
+  (lost, added) = add_edge("grid and path", before, 40_000, 40_999)
+  check(lost.is_empty() and added.size == 997)
+}
+
+// Under a thousandth of the old fill may be lost.
+fn add_to_mesh(name: Str, before: Completion, edges: Edges) {
+  for (a, b) in edges {
+    check(add_edge(name, before, a, b).0.size < before.fill.size / 1000)
+  }
+}
+
+fn add_edges() {
+  close_a_path_beside_a_grid()
+  grid = graph_of(mesh(200, 2))
+  add_to_mesh("grid of 200", complete(grid), [(0, 39_999), (5050, 30_120), (20_100, 20_102)])
+  add_to_mesh("grid of 200, row by row", complete_in_order(grid, grid.nodes()), [(0, 39_999)])
+  add_to_mesh("cube of 25", complete(graph_of(mesh(25, 3))), [(0, 15_624)])
+
+  // In order, the ring's fill is a fan from its last node. The edge frees each that it crosses.
+  length = 100_000
+  for (name, hub) in [("ring", Edges()), ("wheel", spokes(length, length))] {
+    graph = graph_of(ring(0, length) + hub)
+    before = complete_in_order(graph, graph.nodes())
+    (lost, added) = add_edge(name, before, length / 4, length * 3 / 4)
+    check(lost.size == added.size + 1)
+  }
+}
+
 fn main() {
   complete_grid(30, 10_000)
   complete_grid(200, 1_500_000)
@@ -139,4 +184,5 @@ fn main() {
   _ = fill_within("wheel with few spokes, backward", few_spokes, few_spokes.nodes().reversed())
   complete_spent_hubs(length)
   expect_as_quick_as_recognizing(renumbered(band(10_000, 200)))
+  add_edges()
 }
