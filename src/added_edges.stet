@@ -28,23 +28,32 @@ type Refill { joined: Graph, waste: List<(Int, Int)>, cost: (Int, Int) }
 // edges between the two could only waste more at first, so if any way keeps all of the old fill,
 // one of these does.
 fn Structure.best_refill(self, graph: Graph, a: Int, b: Int) -> Refill {
-  if @is_safe_edge(a, b) { return @refill(graph, a, [b]) }
+  if @is_safe_edge(a, b) { return @refill(graph, a, b, [b]) }
 
   between = @nodes_between(a, b)
-  at_a = @refill(graph, a, between)
-  at_b = @refill(graph, b, between)
+  at_a = @refill(graph, a, b, between)
+  at_b = @refill(graph, b, a, between)
   if at_b.cost < at_a.cost { at_b } else { at_a }
 }
 
 // Joins the hub to these nodes, and finds what's then waste in a completion of `graph`.
-fn Structure.refill(self, graph: Graph, hub: Int, nodes: [Int]) -> Refill {
+fn Structure.refill(self, graph: Graph, hub: Int, far: Int, nodes: [Int]) -> Refill {
   :chordal(joined) =
     recognize(graphs.with_hub(@graph, hub, nodes)) else panic("the hub's edges cross every hole")
 
   // An old edge is only freed by a new one across its square, so its ends are the hub's neighbors.
   suspects = @graph.neighbors(hub) + [hub]
-  waste = thinning.waste(graph, joined.graph, joined.maximal_cliques(), suspects)
+  turns = sweep(@graph, hub, far)
+  waste = thinning.waste(graph, joined.graph, joined.maximal_cliques(), suspects, turns)
   lost = waste.count(((a, b)) => @graph.has_edge(a, b))
   added = nodes.count(node => node != hub and not @graph.has_edge(hub, node))
   Refill { cost: (lost, added - (waste.size - lost)), joined: joined.graph, waste }
+}
+
+// Waste spreads from the hub toward the edge's far end. If the nodes take their turns that way, and
+// the hub goes last, each sheds its waste at once, and not an edge at a time.
+fn sweep(graph: Graph, hub: Int, far: Int) -> List<Int> {
+  var turns = lex_bfs.search(graph, far).ranks.map(rank => -rank)
+  turns[hub] = 1
+  turns
 }

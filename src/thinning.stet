@@ -22,7 +22,7 @@ pub fn thinned(graph: Graph, elimination: Elimination) -> Graph {
   claim never panics
   claim terminates
 
-  cover = thin(graph, maximal_cliques(elimination), graph.nodes())
+  cover = thin(graph, maximal_cliques(elimination), graph.nodes(), none)
   completed = graph_of(cover)
   proof is_a_completion(graph, cover, completed)
   completed
@@ -30,24 +30,26 @@ pub fn thinned(graph: Graph, elimination: Elimination) -> Graph {
 
 // Returns the edges to take out of a chordal graph with these maximal cliques, so that it has only
 // as much fill as the smaller graph needs. Each edge that could go now has to have an end among the
-// suspects, and the search only spreads from there as far as the waste does.
+// suspects, and the search only spreads from there as far as the waste does. Of the suspects, the
+// one with the lowest turn is checked first.
 pub fn waste(
   graph: Graph,
   chordal: Graph,
   cliques: [List<Int>],
   suspects: [Int],
+  take turns: List<Int>,
 ) -> List<(Int, Int)> {
   var cover = Cover(graph.node_count())
   for clique in cliques { cover.add(clique) }
 
-  lost_edges(chordal, thin(graph, cover, suspects))
+  lost_edges(chordal, thin(graph, cover, suspects, turns))
 }
 
-fn thin(graph: Graph, take cover: Cover, suspects: [Int]) -> Cover {
+fn thin(graph: Graph, take cover: Cover, suspects: [Int], take turns: List<Int>?) -> Cover {
   var state = Thinning {
     cover,
     tally: Tally(graph.node_count()),
-    suspects: Suspects(graph.node_count()),
+    suspects: Suspects(graph.node_count(), turns),
   }
 
   state.suspects.add_all(state.cover, suspects)
@@ -255,17 +257,20 @@ fn Thinning.is_wasted(self, graph: Graph, node: Int, other: Int) -> Bool {
 }
 
 // The nodes that have yet to be checked. The cheapest go first, so that a hub waits until the other
-// ends of its edges have been dealt with, and isn't checked again for each of them.
-type Suspects { by_cost: Heap<(Int, Int)>, is_waiting: List<Bool> }
+// ends of its edges have been dealt with, and isn't checked again for each of them. If there
+// are `turns`, they stand in for the costs.
+type Suspects { by_cost: Heap<(Int, Int)>, is_waiting: List<Bool>, turns: List<Int>? }
+  claim if @turns is some(turns) { turns.size == @is_waiting.size }
   claim every (_, node) in @by_cost.items() { 0 <= node < @is_waiting.size }
   claim every node, is_waiting in @is_waiting {
     not is_waiting or any entry in @by_cost.items() { entry.1 == node }
   }
 
-fn Suspects.new(node_count: Size) -> Suspects {
+fn Suspects.new(node_count: Size, take turns: List<Int>?) -> Suspects {
+  proved require if turns is some(all) { all.size == node_count }
   claim result.is_waiting.size == node_count
 
-  Suspects { by_cost: Heap(), is_waiting: List.filled(node_count, false) }
+  Suspects { by_cost: Heap(), is_waiting: List.filled(node_count, false), turns }
 }
 
 fn Suspects.add_all(edit self, cover: Cover, nodes: [Int]) {
@@ -275,7 +280,9 @@ fn Suspects.add_all(edit self, cover: Cover, nodes: [Int]) {
   claim every node: Int { @has(node) == ((old self).has(node) or nodes.has(node)) }
   claim never panics
 
-  for node in nodes { @add(node, cover.ids_at[node].size) }
+  for node in nodes {
+    @add(node, if @turns is some(turns) { turns[node] } else { cover.ids_at[node].size })
+  }
 }
 
 fn Suspects.add(edit self, node: Int, cost: Int) {

@@ -144,8 +144,19 @@ fn add_to_mesh(name: Str, before: Completion, edges: Edges) {
   }
 }
 
+// Only the first and last rows cross the crack. With new fill at the node above it, all of the old
+// fill across it would be waste.
+fn add_above_a_crack(side: Size) {
+  top = side / 2
+  crack = List.filled_by(side - 2, row => top + (row + 1) * side).map(node => (node, node + 1))
+  grid = graph_of(mesh(side, 2).filter(edge => not crack.has(edge)))
+  before = complete_in_order(grid, grid.nodes())
+  add_to_mesh("cracked grid of {side}, row by row", before, [(top, side * side - 1)])
+}
+
 fn add_edges() {
   close_a_path_beside_a_grid()
+  add_above_a_crack(150)
   grid = graph_of(mesh(200, 2))
   add_to_mesh("grid of 200", complete(grid), [(0, 39_999), (5050, 30_120), (20_100, 20_102)])
   add_to_mesh("grid of 200, row by row", complete_in_order(grid, grid.nodes()), [(0, 39_999)])

@@ -4,7 +4,8 @@ import ../src/thinning
 import ./samples { edges_of, graph_of, random_chordal_graph, structure_of }
 
 fn waste_of(graph: Graph, chordal: Graph, suspects: [Int]) -> List<(Int, Int)> {
-  thinning.waste(graph, chordal, structure_of(chordal).maximal_cliques(), suspects)
+  cliques = structure_of(chordal).maximal_cliques()
+  thinning.waste(graph, chordal, cliques, suspects, graph.nodes())
 }
 
 test "the search for waste spreads from the suspects" {
