@@ -151,3 +151,14 @@ test "larger graphs take one edge after another" (seed: u32) {
     }
   }
 }
+
+test "a fill that its caller has changed still says which edges are theirs" {
+  var before = in_rising_order(6, ring(0, 4) + [(2, 4), (4, 5)])
+  expected = before.with_edge(0, 2).fill
+  before.fill = [(9, -1), (3, 1), (2, 2), (0, 5), (3, 1)]
+  expect before.with_edge(0, 2).fill == expected
+
+  // Now the square's diagonal counts as their own, so it stays.
+  before.fill.clear()
+  expect before.with_edge(0, 2).structure.graph.has_edge(1, 3)
+}
