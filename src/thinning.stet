@@ -4,7 +4,7 @@
 // clique then splits in two. If a half lies within another clique, it isn't kept, so its edges are
 // in one clique fewer, and some may now be wasted too.
 
-part lemmas/thinning, lemmas/first_cliques, lemmas/splits
+part lemmas/thinning, lemmas/first_cliques, lemmas/given_cliques, lemmas/splits
 
 import ./covers { Cover }
 import ./elimination { Elimination }
@@ -22,7 +22,10 @@ pub fn thinned(graph: Graph, elimination: Elimination) -> Graph {
   claim never panics
   claim terminates
 
-  cover = thin(graph, maximal_cliques(elimination), graph.nodes(), none)
+  first = maximal_cliques(elimination)
+  suspects = graph.nodes()
+  prove every node in 0..graph.node_count() { suspects[node] == node and suspects.has(node) }
+  cover = thin(graph, first, suspects, none)
   completed = graph_of(cover)
   proof is_a_completion(graph, cover, completed)
   completed
@@ -39,13 +42,38 @@ pub fn waste(
   suspects: [Int],
   take turns: List<Int>,
 ) -> List<(Int, Int)> {
-  var cover = Cover(graph.node_count())
-  for clique in cliques { cover.add(clique) }
+  proved require chordal.is_chordal(), chordal.extends(graph), chordal.has_maximal_cliques(cliques)
+  proved require turns.size == graph.node_count(), every node in suspects { graph.has_node(node) }
+  claim chordal.can_shed(graph, result, chordal.needs_fill_away_from(graph, suspects))
+  claim never panics
+  claim terminates
 
-  lost_edges(chordal, thin(graph, cover, suspects, turns))
+  var cover = Cover(graph.node_count())
+  for done, clique in cliques {
+    invariant cover.ids_at.size == graph.node_count() and cover.cliques == cliques[..done]
+
+    cover.add(clique)
+  }
+
+  spec first = cover
+  proof cliques_make_a_chordal_cover(chordal, first)
+  proof needed_edges_are_not_wasted(graph, chordal, first)
+  cover = thin(graph, cover, suspects, turns)
+  lost = lost_edges(chordal, cover, cut_nodes(cliques, cover))
+  proof sheds_lost_edges(graph, chordal, first, cover, lost)
+  lost
 }
 
 fn thin(graph: Graph, take cover: Cover, suspects: [Int], take turns: List<Int>?) -> Cover {
+  proved require is_chordal_cover(cover), covers_graph(cover, graph)
+  proved require every node in suspects { graph.has_node(node) }
+  proved require if turns is some(all) { all.size == graph.node_count() }
+  claim is_chordal_cover(result) and covers_graph(result, graph) and thins(result, cover)
+  claim if only_wastes_at(graph, cover, suspects) { has_no_waste(graph, result) }
+  claim never panics
+  claim terminates
+
+  spec first = cover
   var state = Thinning {
     cover,
     tally: Tally(graph.node_count()),
@@ -54,7 +82,8 @@ fn thin(graph: Graph, take cover: Cover, suspects: [Int], take turns: List<Int>?
 
   state.suspects.add_all(state.cover, suspects)
   while state.suspects.by_cost.size > 0 {
-    invariant state.is_sound(graph) and lies_within(state.cover, old cover)
+    invariant state.is_sound(graph) and thins(state.cover, first)
+    invariant if only_wastes_at(graph, first, suspects) { state.suspects_all_waste(graph) }
     decreases (weight(state.cover), state.suspects.by_cost.size)
 
     state.check_a_suspect(graph)
@@ -64,12 +93,50 @@ fn thin(graph: Graph, take cover: Cover, suspects: [Int], take turns: List<Int>?
 }
 
 // Only a node of a clique that was dropped can have lost an edge.
-fn lost_edges(chordal: Graph, cover: Cover) -> List<(Int, Int)> {
+fn cut_nodes(cliques: [List<Int>], cover: Cover) -> List<Int> {
+  proved require cliques.size <= cover.cliques.size
+  proved require every clique in cliques, node in clique { 0 <= node < cover.ids_at.size }
+  claim every node in result { 0 <= node < cover.ids_at.size }
+  claim every id, clique in cliques { cover.cliques[id].size > 0 or is_subset(clique, result) }
+  claim never panics
+
+  var nodes = List<Int>()
+  for id, clique in cliques {
+    if cover.cliques[id].is_empty() { nodes.extend(clique) }
+  }
+
+  sort_uniquely(edit nodes)
+  nodes
+}
+
+// Returns the edges that the cover lacks, of those whose lower end is one of these nodes.
+fn lost_edges(chordal: Graph, cover: Cover, nodes: [Int]) -> List<(Int, Int)> {
+  proved require chordal.node_count() == cover.ids_at.size
+  proved require every node in nodes { chordal.has_node(node) }
+  claim every a: Int, b: Int {
+    result.has((a, b)) == (nodes.has(a) and is_lost(chordal, cover, a, b))
+  }
+
+  claim never panics
+
   var lost = List<(Int, Int)>(), tally = Tally(cover.ids_at.size)
-  for node, ids in cover.ids_at {
-    if ids.all(id => not cover.cliques[id].is_empty()) { continue }
+  for at, node in nodes {
+    invariant tally.counts.size == cover.ids_at.size
+    invariant every a: Int, b: Int {
+      lost.has((a, b)) == (nodes[..at].has(a) and is_lost(chordal, cover, a, b))
+    }
+
     tally.count(cover, node)
-    for other in chordal.neighbors(node) {
+    spec before = lost
+    for done, other in chordal.neighbors(node) {
+      invariant every a: Int, b: Int {
+        lost.has((a, b))
+          == (before.has((a, b))
+            or (a == node
+              and chordal.neighbors(node)[..done].has(b)
+              and is_lost(chordal, cover, a, b)))
+      }
+
       if node < other and tally.counts[other] == 0 { lost.push((node, other)) }
     }
   }
@@ -126,12 +193,12 @@ fn graph_of(cover: Cover) -> Graph {
   Graph(cover.ids_at.size, edges) catch _ { panic("each edge joins two nodes") }
 }
 
-// Each wasted edge has an end among the suspects. The tally is of the one that's being checked.
+// The tally is of the suspect that's being checked.
 type Thinning { cover: Cover, tally: Tally, suspects: Suspects }
 
 fn Thinning.check_a_suspect(edit self, graph: Graph) {
   proved require @is_sound(graph), @suspects.by_cost.size > 0
-  claim @is_sound(graph) and lies_within(@cover, old @cover)
+  claim @is_sound(graph) and @follows(old self, graph)
   claim weight(@cover) < weight(old @cover)
     or (weight(@cover) == weight(old @cover)
       and @suspects.by_cost.size < old @suspects.by_cost.size)
@@ -145,7 +212,7 @@ fn Thinning.check_a_suspect(edit self, graph: Graph) {
   @suspects.add_all(@cover, [node])
   spec start = self
   for done, first in copy @cover.ids_at[node] {
-    invariant @is_checking(graph, node) and thins(@cover, start.cover)
+    invariant @is_checking(graph, node) and @follows(start, graph)
     invariant weight(@cover) < weight(start.cover)
       or (identical(@cover, start.cover)
         and every id in start.cover.ids_at[node][..done] { not has_waste(graph, @cover, node, id) })
@@ -175,7 +242,7 @@ fn Thinning.finds_waste(self, graph: Graph, node: Int) -> Bool {
 // node. That saves counting again for each.
 fn Thinning.follow_waste(edit self, graph: Graph, node: Int, first: Int) {
   proved require @is_checking(graph, node), is_at(@cover, node, first)
-  claim @is_checking(graph, node) and thins(@cover, old @cover)
+  claim @is_checking(graph, node) and @follows(old self, graph)
   claim makes_progress(graph, @cover, old @cover, node, first)
   claim never panics
   claim terminates
@@ -183,7 +250,7 @@ fn Thinning.follow_waste(edit self, graph: Graph, node: Int, first: Int) {
   var id = first
   loop {
     // The tally is kept right through each split.
-    invariant @is_checking(graph, node) and is_at(@cover, node, id) and thins(@cover, old @cover)
+    invariant @is_checking(graph, node) and is_at(@cover, node, id) and @follows(old self, graph)
     invariant weight(@cover) < weight(old @cover) or (id == first and identical(@cover, old @cover))
     decreases weight(@cover)
 
@@ -195,7 +262,7 @@ fn Thinning.follow_waste(edit self, graph: Graph, node: Int, first: Int) {
 // another clique, it returns that one.
 fn Thinning.split(edit self, graph: Graph, node: Int, id: Int) -> Int? {
   proved require @is_checking(graph, node), is_at(@cover, node, id)
-  claim @is_checking(graph, node) and thins(@cover, old @cover)
+  claim @is_checking(graph, node) and @follows(old self, graph)
   claim makes_progress(graph, @cover, old @cover, node, id)
   claim if result is some(next) {
     is_at(@cover, node, next) and weight(@cover) < weight(old @cover)
@@ -224,7 +291,9 @@ fn Thinning.split(edit self, graph: Graph, node: Int, id: Int) -> Int? {
 
   proof cut_keeps_all(graph, cut, before.cover, dropped, halfway, @cover)
   prove every a: Int, b: Int {
-    if wastes(graph, @cover, a, b) { @suspects.has(a) or @suspects.has(b) }
+    if before.suspects_all_waste(graph) and wastes(graph, @cover, a, b) {
+      @suspects.has(a) or @suspects.has(b)
+    }
   } by {
     cut_changes_counts(cut, before.cover, dropped, halfway, @cover, a, b)
   }

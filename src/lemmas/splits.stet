@@ -46,6 +46,7 @@ proof fn cut_keeps_all(
 ) {
   require cut.fits(graph, before), cut.is_made(before, dropped, halfway, after)
   require is_chordal_cover(before), covers_graph(before, graph)
+  require after.ids_at.size == before.ids_at.size
   claim is_chordal_cover(after) and covers_graph(after, graph)
   claim thins(after, before) and weight(after) < weight(before)
 

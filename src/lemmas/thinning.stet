@@ -8,9 +8,18 @@ spec fn Thinning.is_sound(self, graph: Graph) -> Bool {
   graph.node_count() == @cover.ids_at.size == @tally.counts.size == @suspects.is_waiting.size
     and is_chordal_cover(@cover)
     and covers_graph(@cover, graph)
-    and every a: Int, b: Int {
-      if wastes(graph, @cover, a, b) { @suspects.has(a) or @suspects.has(b) }
-    }
+}
+
+spec fn Thinning.suspects_all_waste(self, graph: Graph) -> Bool {
+  every a: Int, b: Int {
+    if wastes(graph, @cover, a, b) { @suspects.has(a) or @suspects.has(b) }
+  }
+}
+
+// It's thinner than it was, and hasn't lost track of any waste.
+spec fn Thinning.follows(self, before: Thinning, graph: Graph) -> Bool {
+  thins(@cover, before.cover)
+    and (@suspects_all_waste(graph) or not before.suspects_all_waste(graph))
 }
 
 spec fn Thinning.is_checking(self, graph: Graph, node: Int) -> Bool {
@@ -72,7 +81,7 @@ proof fn is_no_hole(cover: Cover, nodes: [Int]) {
 }
 
 spec fn covers_graph(cover: Cover, graph: Graph) -> Bool {
-  every a: Int, b: Int {
+  graph.node_count() == cover.ids_at.size and every a: Int, b: Int {
     if graph.joins(a, b) { cover.links(a, b) }
   }
 }
@@ -84,6 +93,16 @@ spec fn is_graph_of(graph: Graph, cover: Cover) -> Bool {
 
 spec fn wastes(graph: Graph, cover: Cover, a: Int, b: Int) -> Bool {
   a != b and cover.shared(a, b) == 1 and not graph.joins(a, b)
+}
+
+spec fn only_wastes_at(graph: Graph, cover: Cover, nodes: [Int]) -> Bool {
+  every a: Int, b: Int {
+    if wastes(graph, cover, a, b) { nodes.has(a) or nodes.has(b) }
+  }
+}
+
+spec fn has_no_waste(graph: Graph, cover: Cover) -> Bool {
+  every a: Int, b: Int { not wastes(graph, cover, a, b) }
 }
 
 spec fn is_at(cover: Cover, node: Int, id: Int) -> Bool {
@@ -145,8 +164,7 @@ proof fn waste_is_in_a_clique(graph: Graph, cover: Cover, node: Int, other: Int)
 
 proof fn is_a_completion(graph: Graph, cover: Cover, completed: Graph) {
   require is_chordal_cover(cover), covers_graph(cover, graph), is_graph_of(completed, cover)
-  require graph.node_count() == cover.ids_at.size
-  require every a: Int, b: Int { not wastes(graph, cover, a, b) }
+  require has_no_waste(graph, cover)
   claim completed.completes(graph)
 
   prove every nodes: List<Int> { not completed.is_hole(nodes) } by { is_no_hole(cover, nodes) }
