@@ -7,6 +7,7 @@ part src/structure, src/ancestors, src/cliques, src/coloring, src/independent_se
 part src/safe_edges, src/ends, src/completion, src/between, src/added_edges
 part src/lemmas/open_corners
 part src/lemmas/completion
+part src/lemmas/no_fill
 part src/lemmas/ends
 part src/lemmas/independent_sets
 part src/lemmas/safe_edges

@@ -26,6 +26,7 @@ BadOrder is Shown {
 // Completes a graph with little fill, though not always the least possible.
 pub fn complete(graph: Graph) -> Completion {
   claim result.completes(graph)
+  claim if graph.is_chordal() { result.fill.size == 0 }
   claim never panics
   claim terminates
 
@@ -39,6 +40,7 @@ pub fn complete_in_order(graph: Graph, order: [Int]) -> Completion fails BadOrde
   claim succeeds == (order.size == graph.node_count() and graph.has_distinct_nodes(order))
   claim if fails BadOrder(fault) { fault.is_first_in(graph, order) }
   claim if succeeds { result.completes(graph) }
+  claim if succeeds and graph.is_chordal() { result.fill.size == 0 }
   claim if succeeds {
     every (a, b) in result.fill { graph.joins_in_order(order, a, b) }
   }
@@ -82,7 +84,6 @@ fn with_no_fill(take structure: Structure) -> Completion {
 
 fn without_waste(graph: Graph, elimination: Elimination) -> Completion {
   proved require elimination.extends(graph), elimination.done == graph.node_count()
-  proved require not graph.is_chordal()
   claim result.completes(graph)
   claim every (a, b) in result.fill { elimination.joins(a, b) }
   claim never panics
@@ -92,17 +93,21 @@ fn without_waste(graph: Graph, elimination: Elimination) -> Completion {
 }
 
 fn completion_from(graph: Graph, take completed: Graph) -> Completion {
-  :chordal(structure) = recognize(completed) else panic("thinning keeps a graph chordal")
-  proof order_adds_the_fill(graph, structure)
-  proof needed_edges_are_missed(structure.graph)
-  fill = added_edges(graph, structure.graph)
-  prove every (a, b) in fill {
-    a < b and not graph.joins(a, b) and structure.graph.is_chordal_only_with(a, b)
-  } by {
-    prove fill.has((a, b))
+  proved require completed.is_chordal(), completed.extends(graph)
+  claim identical(result.structure.graph, completed)
+  claim every a: Int, b: Int {
+    result.fill.has((a, b)) == (a < b and completed.joins(a, b) and not graph.joins(a, b))
   }
 
-  Completion { fill, structure }
+  claim if completed.completes(graph) { result.completes(graph) }
+  claim never panics
+  claim terminates
+
+  :chordal(structure) = recognize(completed) else panic("thinning keeps a graph chordal")
+  fill = added_edges(graph, structure.graph)
+  completion = Completion { fill, structure }
+  proof if completion.structure.graph.completes(graph) { keeps_every_promise(graph, completion) }
+  completion
 }
 
 fn added_edges(graph: Graph, completed: Graph) -> List<(Int, Int)> {
@@ -136,16 +141,16 @@ fn added_edges(graph: Graph, completed: Graph) -> List<(Int, Int)> {
   added
 }
 
-// All that's promised of a completion, with or without an order.
+// All that's promised of a completion, however it was made.
 spec fn Completion.completes(self, graph: Graph) -> Bool {
   completed = @structure.graph
-  completed.is_chordal()
+  completed.completes(graph)
     and completed.adds_edges(graph, @fill)
     and (every j in 0..@fill.size, i in 0..j { @fill[i] < @fill[j] })
     and (every (a, b) in @fill {
       a < b and not graph.joins(a, b) and completed.is_chordal_only_with(a, b)
     })
-    and (@fill.size == 0 or not graph.is_chordal())
+    and (@fill.size == 0 or every accepted: Structure { not identical(accepted.graph, graph) })
     and @structure.order_fills(graph)
 }
 

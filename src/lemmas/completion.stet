@@ -2,6 +2,33 @@
 
 part of chordal
 
+proof fn keeps_every_promise(graph: Graph, completion: Completion) {
+  spec completed = completion.structure.graph
+  spec fill = completion.fill
+
+  require completed.completes(graph), every j in 0..fill.size, i in 0..j { fill[i] < fill[j] }
+  require every a: Int, b: Int {
+    fill.has((a, b)) == (a < b and completed.joins(a, b) and not graph.joins(a, b))
+  }
+
+  claim completion.completes(graph)
+
+  order_adds_the_fill(graph, completion.structure)
+  needed_edges_are_missed(completed)
+  prove every (a, b) in fill {
+    a < b and not graph.joins(a, b) and completed.is_chordal_only_with(a, b)
+  } by {
+    prove fill.has((a, b))
+  }
+
+  prove every own: Structure {
+    if identical(own.graph, graph) { fill.size == 0 }
+  } by {
+    has_no_fill_from(own, completion.structure, 0)
+    prove fill.size == 0 or fill.has(fill[0])
+  }
+}
+
 proof fn needed_edges_are_missed(graph: Graph) {
   claim every a: Int, b: Int {
     if graph.joins(a, b) and graph.needs_edge(a, b) { graph.is_chordal_only_with(a, b) }
