@@ -8,6 +8,7 @@ part src/safe_edges, src/ends, src/completion, src/between, src/added_edges
 part src/lemmas/open_corners
 part src/lemmas/completion
 part src/lemmas/no_fill
+part src/lemmas/between
 part src/lemmas/ends
 part src/lemmas/independent_sets
 part src/lemmas/safe_edges

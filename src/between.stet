@@ -7,24 +7,48 @@ part of chordal
 
 // Returns `a`, `b` and the nodes between them, in rising order.
 fn Structure.nodes_between(self, a: Int, b: Int) -> List<Int> {
+  proved require @graph.has_node(a), @graph.has_node(b)
+  claim result.has(a) and result.has(b) and every node in result { @graph.has_node(node) }
+  claim @graph.can_join(a, result) and @graph.can_join(b, result)
+  claim never panics
+  claim terminates
+
   var gaps = @count_gaps(), is_left = List.filled(@graph.node_count(), true)
   var ready = @graph.nodes().filter(node => gaps.counts[node] == 0)
   while ready.pop() is some(node) {
+    invariant is_left.size == @graph.node_count() and is_left[a] and is_left[b]
+    invariant every other in ready { @graph.has_node(other) }
+    invariant has_every_new_hole(@graph, is_left)
+    invariant gaps.is_within(is_left.size, 2 * is_left.size - is_left.count(left => left))
+    decreases (is_left.count(left => left), ready.size)
+
     if node == a or node == b or not is_left[node] { continue }
 
     // The counts only say which nodes to try, so that a hub isn't tried for each of its neighbors.
     row = @graph.neighbors(node).filter(other => is_left[other])
     if not @is_clique(row) { continue }
+    proof peeling_keeps_holes(@graph, is_left, node, row)
     is_left[node] = false
     gaps.detach(row)
     ready.append(row.filter(other => gaps.counts[other] == 0))
   }
 
-  @graph.nodes().filter(node => is_left[node])
+  between = @graph.nodes().filter(node => is_left[node])
+  prove every node in 0..is_left.size { between.has(node) == is_left[node] }
+  proof hub_leaves_no_hole(self, is_left, a, between)
+  proof hub_leaves_no_hole(self, is_left, b, between)
+  between
 }
 
 // It's enough that the latest of them is joined to the rest.
 fn Structure.is_clique(self, nodes: [Int]) -> Bool {
+  proved require every node in nodes { @graph.has_node(node) }
+  claim if result {
+    every a in nodes, b in nodes { a == b or @graph.joins(a, b) }
+  }
+
+  claim never panics
+
   last = latest(@order, nodes) else return true
   nodes.all(node => node == last or @graph.has_edge(last, node))
 }
@@ -33,12 +57,19 @@ fn Structure.is_clique(self, nodes: [Int]) -> Bool {
 type Gaps { degrees: List<Int>, counts: List<i128> }
 
 fn Structure.count_gaps(self) -> Gaps {
+  claim result.is_within(@graph.node_count(), @graph.node_count())
+  claim never panics
+
   var gaps = Gaps {
     degrees: @forest.earlier.map(row => row.size),
     counts: List.filled(@graph.node_count(), i128(0)),
   }
 
-  for node in @order.nodes { gaps.attach(@forest.earlier[node]) }
+  for rank, node in @order.nodes {
+    invariant gaps.is_within(@graph.node_count(), rank)
+
+    gaps.attach(@forest.earlier[node])
+  }
 
   gaps
 }
@@ -46,14 +77,26 @@ fn Structure.count_gaps(self) -> Gaps {
 // Counts a new node whose neighbors are this clique. Each member gains a gap for each neighbor that
 // it has outside the clique.
 fn Gaps.attach(edit self, clique: [Int]) {
-  for node in clique {
+  proved require @can_count(clique)
+  claim @moves_from(old self, clique)
+  claim never panics
+
+  for done, node in clique {
+    invariant @moves_from(old self, clique[..done])
+
     @degrees[node] += 1
     @counts[node] += @degrees[node] - clique.size
   }
 }
 
 fn Gaps.detach(edit self, clique: [Int]) {
-  for node in clique {
+  proved require @can_count(clique)
+  claim @moves_from(old self, clique)
+  claim never panics
+
+  for done, node in clique {
+    invariant @moves_from(old self, clique[..done])
+
     @counts[node] -= @degrees[node] - clique.size
     @degrees[node] -= 1
   }

@@ -164,3 +164,19 @@ pub spec fn Graph.has_maximal_cliques(self, cliques: [List<Int>]) -> Bool {
       }
     }
 }
+
+// This graph is the smaller one with the hub joined to these nodes, and is otherwise the same.
+pub spec fn Graph.adds_hub(self, smaller: Graph, hub: Int, nodes: [Int]) -> Bool {
+  @node_count() == smaller.node_count() and every a: Int, b: Int {
+    @joins(a, b)
+      == (smaller.joins(a, b)
+        or (a != b and ((a == hub and nodes.has(b)) or (b == hub and nodes.has(a)))))
+  }
+}
+
+// With the hub joined to these nodes, this graph is chordal.
+pub spec fn Graph.can_join(self, hub: Int, nodes: [Int]) -> Bool {
+  every larger: Graph {
+    if larger.adds_hub(self, hub, nodes) { larger.is_chordal() }
+  }
+}
