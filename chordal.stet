@@ -9,6 +9,7 @@ part src/lemmas/open_corners
 part src/lemmas/completion
 part src/lemmas/no_fill
 part src/lemmas/between
+part src/lemmas/added_edges
 part src/lemmas/ends
 part src/lemmas/independent_sets
 part src/lemmas/safe_edges

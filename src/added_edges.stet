@@ -9,15 +9,63 @@ part of chordal
 // Returns a completion of the caller's graph with this edge in it. Each new fill edge touches `a`
 // or `b`, and there's none if the edge was in the structure's graph or was safe there.
 pub fn Completion.with_edge(self, a: Int, b: Int) -> Completion fails BadEdge {
+  spec filled = @structure.graph
+
+  claim succeeds == (filled.has_node(a) and filled.has_node(b) and a != b)
+  claim if fails :unknown_node(x, y) {
+    x == a and y == b and not (filled.has_node(a) and filled.has_node(b))
+  }
+
+  claim if fails :self_loop(node) { node == a == b }
+  claim every own: Graph, larger: Graph {
+    if succeeds and @completes(own) and larger.adds_edge(own, a, b) { result.completes(larger) }
+  }
+
+  claim if succeeds and filled.joins(a, b) {
+    identical(result.structure, @structure)
+      and result.fill == @fill.filter(edge => edge != lower_first(a, b))
+  }
+
+  claim if succeeds and @structure.is_safe_edge(min(a, b), max(a, b)) {
+    every (x, y) in result.fill { @has_fill(x, y) }
+  }
+
+  claim if succeeds {
+    every (x, y) in result.fill { @has_fill(x, y) or x == a or x == b or y == a or y == b }
+  }
+
+  claim never panics
+  claim terminates
+
   graphs.check_edge(@structure.graph.node_count(), a, b)
   (low, high) = lower_first(a, b)
   if @structure.graph.has_edge(low, high) {
-    return Completion { fill: @fill.filter(edge => edge != (low, high)), structure: @structure }
+    after = Completion { fill: @fill.filter(edge => edge != (low, high)), structure: @structure }
+    proof owning_an_edge_keeps_every_promise(self, after, low, high)
+    return after
   }
 
   graph = graphs.without_edges(@structure.graph, @fill).with_edge(low, high)
   refill = @structure.best_refill(graph, low, high)
-  completion_from(graph, graphs.without_edges(refill.joined, refill.waste))
+  completed = graphs.without_edges(refill.joined, refill.waste)
+  prove every own: Graph, larger: Graph {
+    if @completes(own) and larger.adds_edge(own, a, b) {
+      identical(larger, graph) and completed.completes(graph)
+    }
+  } by {
+    graphs.edges_decide_the_graph(larger, graph)
+    prove @structure.graph.needs_fill_away_from(graph, [])
+  }
+
+  after = completion_from(graph, completed)
+  prove every (x, y) in after.fill {
+    @has_fill(x, y)
+      or (refill.joined.joins(x, y) and not @structure.graph.joins(x, y) and not graph.joins(x, y))
+  } by {
+    prove after.fill.has((x, y))
+  }
+
+  after
 }
 
 // A chordal graph that has the new edge, and the waste to take out of it. The cost is how many of
@@ -28,7 +76,24 @@ type Refill { joined: Graph, waste: List<(Int, Int)>, cost: (Int, Int) }
 // edges between the two could only waste more at first, so if any way keeps all of the old fill,
 // one of these does.
 fn Structure.best_refill(self, graph: Graph, a: Int, b: Int) -> Refill {
-  if @is_safe_edge(a, b) { return @refill(graph, a, b, [b]) }
+  proved require @lacks_only(graph, a, b)
+  claim result.fits(@graph, graph)
+  claim every x: Int, y: Int {
+    if result.joined.joins(x, y) and not @graph.joins(x, y) and not graph.joins(x, y) {
+      not @is_safe_edge(a, b) and (x == a or x == b or y == a or y == b)
+    }
+  }
+
+  claim never panics
+  claim terminates
+
+  if @is_safe_edge(a, b) {
+    prove every larger: Graph {
+      if larger.adds_hub(@graph, a, [b]) { larger.adds_edge(@graph, a, b) }
+    }
+
+    return @refill(graph, a, b, [b])
+  }
 
   between = @nodes_between(a, b)
   at_a = @refill(graph, a, b, between)
@@ -38,11 +103,18 @@ fn Structure.best_refill(self, graph: Graph, a: Int, b: Int) -> Refill {
 
 // Joins the hub to these nodes, and finds what's then waste in a completion of `graph`.
 fn Structure.refill(self, graph: Graph, hub: Int, far: Int, nodes: [Int]) -> Refill {
+  proved require @lacks_only(graph, hub, far), nodes.has(far), @graph.can_join(hub, nodes)
+  proved require every node in nodes { @graph.has_node(node) }
+  claim result.fits(@graph, graph) and result.joined.adds_hub(@graph, hub, nodes)
+  claim never panics
+  claim terminates
+
   :chordal(joined) =
     recognize(graphs.with_hub(@graph, hub, nodes)) else panic("the hub's edges cross every hole")
 
   // An old edge is only freed by a new one across its square, so its ends are the hub's neighbors.
   suspects = @graph.neighbors(hub) + [hub]
+  proof only_the_hub_frees_edges(graph, @graph, joined.graph, hub, nodes, suspects)
   turns = sweep(@graph, hub, far)
   waste = thinning.waste(graph, joined.graph, joined.maximal_cliques(), suspects, turns)
   lost = waste.count(((a, b)) => @graph.has_edge(a, b))
@@ -53,7 +125,16 @@ fn Structure.refill(self, graph: Graph, hub: Int, far: Int, nodes: [Int]) -> Ref
 // Waste spreads from the hub toward the edge's far end. If the nodes take their turns that way, and
 // the hub goes last, each sheds its waste at once, and not an edge at a time.
 fn sweep(graph: Graph, hub: Int, far: Int) -> List<Int> {
+  proved require graph.has_node(hub), graph.has_node(far)
+  claim result.size == graph.node_count()
+  claim never panics
+  claim terminates
+
   var turns = lex_bfs.search(graph, far).ranks.map(rank => -rank)
   turns[hub] = 1
   turns
+}
+
+pub spec fn Completion.has_fill(self, a: Int, b: Int) -> Bool {
+  @fill.has((a, b)) or @fill.has((b, a))
 }

@@ -142,7 +142,7 @@ fn added_edges(graph: Graph, completed: Graph) -> List<(Int, Int)> {
 }
 
 // All that's promised of a completion, however it was made.
-spec fn Completion.completes(self, graph: Graph) -> Bool {
+pub spec fn Completion.completes(self, graph: Graph) -> Bool {
   completed = @structure.graph
   completed.completes(graph)
     and completed.adds_edges(graph, @fill)

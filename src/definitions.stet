@@ -168,10 +168,12 @@ pub spec fn Graph.has_maximal_cliques(self, cliques: [List<Int>]) -> Bool {
 // This graph is the smaller one with the hub joined to these nodes, and is otherwise the same.
 pub spec fn Graph.adds_hub(self, smaller: Graph, hub: Int, nodes: [Int]) -> Bool {
   @node_count() == smaller.node_count() and every a: Int, b: Int {
-    @joins(a, b)
-      == (smaller.joins(a, b)
-        or (a != b and ((a == hub and nodes.has(b)) or (b == hub and nodes.has(a)))))
+    @joins(a, b) == (smaller.joins(a, b) or is_spoke(hub, nodes, a, b))
   }
+}
+
+pub spec fn is_spoke(hub: Int, nodes: [Int], a: Int, b: Int) -> Bool {
+  a != b and ((a == hub and nodes.has(b)) or (b == hub and nodes.has(a)))
 }
 
 // With the hub joined to these nodes, this graph is chordal.

@@ -79,8 +79,20 @@ pub fn Graph.with_edge(self, a: Int, b: Int) -> Graph fails BadEdge {
 
 // Returns the graph with the hub joined to each of these nodes, apart from itself.
 pub fn with_hub(graph: Graph, hub: Int, nodes: [Int]) -> Graph {
+  proved require graph.has_node(hub), every node in nodes { graph.has_node(node) }
+  claim result.adds_hub(graph, hub, nodes)
+  claim never panics
+
   var adjacent = graph.adjacent
-  for node in nodes {
+  for done, node in nodes {
+    invariant adjacent.size == graph.node_count()
+    invariant every x, row in adjacent { x == hub or is_rising(row) }
+    invariant every x in 0..adjacent.size {
+      every y: Int {
+        adjacent[x].has(y) == (graph.joins(x, y) or is_spoke(hub, nodes[..done], x, y))
+      }
+    }
+
     if node == hub { continue }
     add_uniquely(edit adjacent[node], hub)
     adjacent[hub].push(node)
@@ -92,6 +104,9 @@ pub fn with_hub(graph: Graph, hub: Int, nodes: [Int]) -> Graph {
 
 // Returns the graph without whichever of these edges it has.
 pub fn without_edges(graph: Graph, edges: [(Int, Int)]) -> Graph {
+  claim result.drops_edges(graph, edges)
+  claim never panics
+
   cut = Graph(graph.node_count(), edges.filter(((a, b)) => graph.has_edge(a, b))) catch _ {
     panic("each edge joins two nodes")
   }
