@@ -200,3 +200,85 @@ pub fn completion_ignores_edge_order(
   (first, second) = (completion_of(this, order), completion_of(that, order))
   proof_only(identical(first, second))
 }
+
+// However many edges are added, one at a time, the result is a completion of the graph with them.
+pub fn completion_takes_edges(
+  graph: Graph,
+  order: List<Int>?,
+  edges: [(Int, Int)],
+) -> ProofOnly<Bool> {
+  claim if succeeds { result }
+
+  var grown = graph, completion = completion_of(graph, order)
+  for (a, b) in edges {
+    invariant completion.completes(grown)
+
+    grown = grown.with_edge(a, b)
+    completion = completion.with_edge(a, b)
+  }
+
+  proof_only(completion.completes(grown))
+}
+
+// A solver never has to make room for new fill because of an edge that was its own, was fill or was
+// called safe, nor anywhere but at the edge's ends.
+pub fn new_fill_is_expected(
+  graph: Graph,
+  before: Completion,
+  a: Int,
+  b: Int,
+  x: Int,
+  y: Int,
+) -> Bool {
+  proved require before.completes(graph)
+  claim if succeeds { result }
+
+  after = before.with_edge(a, b)
+  if before.fill.has((x, y)) or not after.fill.has((x, y)) { return true }
+
+  prove x < y and not before.has_fill(x, y)
+  prove not before.structure.graph.joins(a, b)
+
+  // An edge is safe from both of its ends or from neither, since each is about this graph.
+  larger = before.structure.graph.with_edge(a, b)
+  prove larger.adds_edge(before.structure.graph, min(a, b), max(a, b))
+  prove not larger.is_chordal()
+  not (graph.has_edge(a, b) or before.fill.has((a, b)) or before.fill.has((b, a)))
+    and not before.structure.is_safe_edge(a, b)
+    and (x == a or x == b or y == a or y == b)
+}
+
+// An edge that the caller had already changes nothing.
+pub fn own_edge_changes_nothing(
+  graph: Graph,
+  before: Completion,
+  a: Int,
+  b: Int,
+) -> ProofOnly<Bool> {
+  proved require before.completes(graph), graph.joins(a, b)
+  claim succeeds and result
+
+  after = before.with_edge(a, b)
+  prove every edge in before.fill { edge != (min(a, b), max(a, b)) }
+  proof_only(identical(after, before))
+}
+
+// An edge that was added is never lost or listed as fill, so its ends never share a color.
+pub fn added_edge_is_kept(graph: Graph, before: Completion, a: Int, b: Int) -> Bool {
+  proved require before.completes(graph)
+  claim if succeeds { result }
+
+  larger = graph.with_edge(a, b)
+  after = before.with_edge(a, b)
+  prove after.completes(larger)
+  colors = after.structure.best_coloring().colors
+  colors[a] != colors[b] and not after.fill.has((a, b)) and not after.fill.has((b, a))
+}
+
+// It doesn't matter which end of an added edge is named first.
+pub fn ignores_which_end_is_first(before: Completion, a: Int, b: Int) -> ProofOnly<Bool> {
+  claim if succeeds { result }
+
+  (first, second) = (before.with_edge(a, b), before.with_edge(b, a))
+  proof_only(identical(first, second))
+}

@@ -40,7 +40,11 @@ pub fn Completion.with_edge(self, a: Int, b: Int) -> Completion fails BadEdge {
   graphs.check_edge(@structure.graph.node_count(), a, b)
   (low, high) = lower_first(a, b)
   if @structure.graph.has_edge(low, high) {
-    after = Completion { fill: @fill.filter(edge => edge != (low, high)), structure: @structure }
+    after = Completion {
+      fill: @fill.filter(edge => edge != (low, high)),
+      structure: copy @structure,
+    }
+
     proof owning_an_edge_keeps_every_promise(self, after, low, high)
     return after
   }

@@ -71,7 +71,7 @@ pub fn Graph.with_edge(self, a: Int, b: Int) -> Graph fails BadEdge {
   claim terminates
 
   check_edge(@node_count(), a, b)
-  var adjacent = @adjacent
+  var adjacent = copy @adjacent
   add_uniquely(edit adjacent[a], b)
   add_uniquely(edit adjacent[b], a)
   Graph { adjacent }
@@ -83,7 +83,7 @@ pub fn with_hub(graph: Graph, hub: Int, nodes: [Int]) -> Graph {
   claim result.adds_hub(graph, hub, nodes)
   claim never panics
 
-  var adjacent = graph.adjacent
+  var adjacent = copy graph.adjacent
   for done, node in nodes {
     invariant adjacent.size == graph.node_count()
     invariant every x, row in adjacent { x == hub or is_rising(row) }
