@@ -211,6 +211,7 @@ pub fn completion_takes_edges(
 
   var grown = graph, completion = completion_of(graph, order)
   for (a, b) in edges {
+    // What one call promises is all that the next one needs.
     invariant completion.completes(grown)
 
     grown = grown.with_edge(a, b)
@@ -237,12 +238,10 @@ pub fn new_fill_is_expected(
   if before.fill.has((x, y)) or not after.fill.has((x, y)) { return true }
 
   prove x < y and not before.has_fill(x, y)
-  prove not before.structure.graph.joins(a, b)
 
   // An edge is safe from both of its ends or from neither, since each is about this graph.
   larger = before.structure.graph.with_edge(a, b)
   prove larger.adds_edge(before.structure.graph, min(a, b), max(a, b))
-  prove not larger.is_chordal()
   not (graph.has_edge(a, b) or before.fill.has((a, b)) or before.fill.has((b, a)))
     and not before.structure.is_safe_edge(a, b)
     and (x == a or x == b or y == a or y == b)

@@ -65,8 +65,6 @@ pub fn Completion.with_edge(self, a: Int, b: Int) -> Completion fails BadEdge {
   prove every (x, y) in after.fill {
     @has_fill(x, y)
       or (refill.joined.joins(x, y) and not @structure.graph.joins(x, y) and not graph.joins(x, y))
-  } by {
-    prove after.fill.has((x, y))
   }
 
   after

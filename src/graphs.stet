@@ -85,7 +85,6 @@ pub fn with_hub(graph: Graph, hub: Int, nodes: [Int]) -> Graph {
 
   var adjacent = copy graph.adjacent
   for done, node in nodes {
-    invariant adjacent.size == graph.node_count()
     invariant every x, row in adjacent { x == hub or is_rising(row) }
     invariant every x in 0..adjacent.size {
       every y: Int {

@@ -121,7 +121,7 @@ fn lost_edges(chordal: Graph, cover: Cover, nodes: [Int]) -> List<(Int, Int)> {
 
   var lost = List<(Int, Int)>(), tally = Tally(cover.ids_at.size)
   for at, node in nodes {
-    invariant tally.counts.size == cover.ids_at.size
+    // It has all that the nodes so far have lost.
     invariant every a: Int, b: Int {
       lost.has((a, b)) == (nodes[..at].has(a) and is_lost(chordal, cover, a, b))
     }

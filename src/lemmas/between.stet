@@ -42,7 +42,6 @@ proof fn peeling_keeps_holes(graph: Graph, is_left: [Bool], peeled: Int, row: [I
       prove larger.joins_both(peeled, before, next)
         and before != next
         and not larger.joins(before, next)
-      prove nodes.has(before) and nodes.has(next)
       prove is_left[before] and is_left[next]
 
       // This is an edge across the hole.
@@ -70,7 +69,6 @@ proof fn hub_leaves_no_hole(structure: Structure, is_left: [Bool], hub: Int, lef
       hole_has_only_nodes(larger, nodes)
       across = nodes[if at < 2 { at + 2 } else { at - 2 }]
       prove across != hub and not larger.joins(hub, across) and nodes.has(across)
-      prove is_left[across]
     }
   }
 }

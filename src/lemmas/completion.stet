@@ -25,7 +25,6 @@ proof fn keeps_every_promise(graph: Graph, completion: Completion) {
     if identical(own.graph, graph) { fill.size == 0 }
   } by {
     has_no_fill_from(own, completion.structure, 0)
-    prove fill.size == 0 or fill.has(fill[0])
   }
 }
 

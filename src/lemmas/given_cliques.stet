@@ -8,10 +8,7 @@ proof fn cliques_make_a_chordal_cover(chordal: Graph, cover: Cover) {
   claim is_chordal_cover(cover) and is_graph_of(chordal, cover)
 
   prove every a: Int, b: Int { chordal.joins(a, b) == (a != b and cover.links(a, b)) } by {
-    if chordal.joins(a, b) {
-      prove chordal.is_clique([a, b])
-      prove cover.holds([a, b])
-    }
+    if chordal.joins(a, b) { prove chordal.is_clique([a, b]) }
   }
 
   prove every i in 0..cover.cliques.size, j in 0..cover.cliques.size {
@@ -20,7 +17,6 @@ proof fn cliques_make_a_chordal_cover(chordal: Graph, cover: Cover) {
     maximal_cliques_do_not_nest(chordal, cover.cliques[i], cover.cliques[j])
   }
 
-  prove has_no_nesting(cover)
   prove every nodes: Nodes {
     if is_clique(cover, nodes.items) { cover.holds(nodes.items) }
   } by {
@@ -36,10 +32,6 @@ proof fn maximal_cliques_do_not_nest(graph: Graph, inner: [Int], outer: [Int]) {
   require graph.is_maximal_clique(inner), graph.is_clique(outer), is_subset(inner, outer)
   require is_rising(inner), is_rising(outer)
   claim inner == outer
-
-  prove every node in outer { inner.has(node) } by { prove not graph.joins_all(node, inner) }
-
-  same_members_sorted(inner, outer, (a, b) => a < b)
 }
 
 proof fn a_maximal_clique_holds(chordal: Graph, cover: Cover, nodes: [Int]) {
@@ -50,7 +42,6 @@ proof fn a_maximal_clique_holds(chordal: Graph, cover: Cover, nodes: [Int]) {
   // These are the same nodes, each once.
   members = range_list(0, chordal.node_count()).filter(node => nodes.has(node))
   prove every node in nodes { members.has(node) } by {
-    prove cover.links(node, node)
     prove range_list(0, chordal.node_count())[node] == node
   }
 
@@ -64,8 +55,6 @@ proof fn graph_leaves_no_hole(chordal: Graph, cover: Cover, nodes: [Int]) {
   claim not is_hole(cover, nodes)
 
   if is_hole(cover, nodes) {
-    prove chordal.is_hole(nodes)
-    prove every node in nodes { chordal.has_node(node) }
     pigeonhole_in_range(nodes, node => node, 0, chordal.node_count())
   }
 }
@@ -86,9 +75,6 @@ proof fn needed_edges_are_not_wasted(graph: Graph, chordal: Graph, cover: Cover)
   } by {
     is_held(cover, [a, b, left])
     is_held(cover, [a, b, right])
-    if cover.cliques.find_where(clique => is_subset([a, b, left], clique)) is some(id) {
-      has_other_clique(cover, a, b, id)
-    }
   }
 }
 
