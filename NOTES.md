@@ -5,6 +5,9 @@
   the edge makes needless is dropped, even if the edge was safe. We take it that all of the old fill
   has to stay whenever some result within the rules keeps it all. Where none does, we don't search
   for the result that keeps the very most.
+- Must adding an edge take only seconds even if it frees millions of fill edges? We take it that it
+  needn't. That takes a poor order on two meshes that meet only at the edge's ends, and README.md
+  has one that takes 17 s.
 
 ## Rules that must always hold
 1. If my graph is refused, I'm shown a loop of at least four of its nodes with no edge across it.
@@ -51,4 +54,8 @@
   structure stays as it was. Any other that isn't safe brings some new fill.
 - The same completion and edge always give the same result, whichever end is named first.
 - Adding an edge to a completed mesh of tens of thousands of nodes takes seconds at most, except
-  after those poor orders.
+  after those poor orders, or in the case above.
+- An added edge's new fill is all at one end, which is the one that loses less old fill. If they
+  tie, it's at the one that needs less new fill, and then at the lower.
+- The caller's graph is a completion's structure without its fill. If they've changed the fill, any
+  entry that isn't an edge of the structure is ignored in working that out.

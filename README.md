@@ -3,7 +3,8 @@ A Stet package that recognizes chordal graphs, in which every loop of four or mo
 across it. Given a graph, it returns either a *hole*, which is a loop with no such edge, or a checked
 structure. The structure gives exact answers to problems that are hard on other graphs: the maximal
 cliques, a best coloring and a heaviest independent set. It also says which edges are safe to add.
-A graph that isn't chordal can be [completed](#completing-a-graph), by adding few edges.
+A graph that isn't chordal can be [completed](#completing-a-graph), by adding few edges, and a
+completion can then [take further edges](#adding-an-edge-to-a-completion).
 
 Add it to a project with `stet add PATH/TO/THIS/FOLDER graphs/chordal`, and then:
 
@@ -39,6 +40,7 @@ demo/main.stet is a longer example, which gives registers to a program's variabl
 | `recognize(graph)` | `:chordal(structure)`, or `:hole(nodes)` with the nodes in order around the loop. |
 | `complete(graph)` | The `fill`, which is edges that make the graph chordal, and the `structure` of the graph with them. |
 | `complete_in_order(graph, order)` | The same, with only edges that eliminating in that order would add. It fails with `BadOrder` unless the order has each node once. |
+| `completion.with_edge(a, b)` | A completion of your graph with that edge, which carries the old fill over. It fails with `BadEdge`, as a graph does. |
 | `structure.graph` | The graph that was recognized. |
 | `structure.elimination_order()` | An order in which each node's later neighbors form a clique. |
 | `structure.maximal_cliques()` | Each clique that no node could be added to. |
@@ -86,6 +88,43 @@ valid for your original graph, but may not be the best there. Its cliques may us
 A `BadOrder` is `:wrong_length(entry_count, node_count)` if the length is wrong. Otherwise it's
 `:unknown_node(entry)` or `:repeated_node(node)`, for the first entry that's at fault.
 
+## Adding an edge to a completion
+Completing afresh can reshuffle much of the fill. `with_edge` carries it over, and returns a new
+completion that can take further edges. The old one stays as it was.
+
+```stet
+import graphs/chordal { Graph, complete }
+
+fn main() {
+  // A square, with a tail of two edges at node 2.
+  first = complete(Graph(6, [(0, 1), (1, 2), (2, 3), (3, 0), (2, 4), (4, 5)]))
+  Console.print("{first.fill}")  // [(1, 3)]
+
+  // This edge isn't safe, so there's new fill at one of its ends.
+  second = first.with_edge(0, 5)
+  Console.print("{second.fill}")  // [(1, 3), (1, 5), (2, 5), (3, 5)]
+
+  // This one was fill, and is now your own.
+  Console.print("{second.with_edge(5, 2).fill}")  // [(1, 3), (1, 5), (3, 5)]
+}
+```
+
+| The edge | What happens |
+|-|-|
+| Was in your graph | Nothing changes. |
+| Was fill | It leaves the fill, and the structure stays as it was. |
+| Is safe in the old structure | There's no new fill. |
+| Any other | There's some new fill, and each new fill edge touches an end of yours. |
+
+**Some old fill may go, even for a safe edge,** since the fill stays minimal. If you add one
+diagonal to a square, it no longer needs the other. All of the old fill stays whenever these rules
+allow that. Otherwise the new fill goes at whichever end keeps more of the old, which isn't always
+the most that could be kept. On a mesh little is lost, but an edge across a ring frees all the fill
+that it crosses.
+
+The result may differ from completing afresh, and an order that you gave earlier doesn't limit it.
+Your graph is taken to be the structure's without the `fill`, so don't change that list.
+
 ## Speed
 Recognition, cliques, coloring and independent sets take time linear in the graph's size, apart from
 sorting and binary searches. `is_safe_edge` takes a few binary searches for each member of one
@@ -132,6 +171,23 @@ waste to take out:
 and 60,000 edges got 25 million fill edges in 11 s, with no order. If two hubs share 10,000 neighbors
 and your order starts with a hub, the only fill within it has 50 million.
 
+### Adding an edge
+Each call builds a new structure, so it takes time that goes by the size of the completed graph.
+Each of these edges joins two opposite corners, or the two ends of the path.
+
+| Graph | Completed | Old fill | Lost | New | Time |
+|-|-|-:|-:|-:|-:|
+| 200 by 200 grid | with no order | 1,102,686 | 0 | 1,321 | 0.4 s |
+| That grid and a path of 1,000 | with no order | 1,102,686 | 0 | 997 | 0.4 s |
+| 200 by 200 grid | row by row | 7,860,898 | 397 | 39,996 | 2 s |
+| 30 by 30 by 30 grid | with no order | 6,002,317 | 0 | 3,841 | 2 s |
+| 30 by 30 by 30 grid | row by row | 23,059,408 | 1,882 | 26,995 | 7 s |
+| 1,000 by 1,000 grid | with no order | 56,103,006 | 0 | 9,175 | 18 s |
+
+**It's slower if the edge frees millions of fill edges.** Take two 140 by 140 grids that meet only
+at two nodes, and an order that goes through both row by row, in step. Joining those two nodes freed
+half of the 11 million fill edges, and took 17 s. Completed with no order, it took 0.4 s.
+
 ## How far to trust it
 The claims use the definitions in src/definitions.stet.
 
@@ -159,17 +215,26 @@ The claims use the definitions in src/definitions.stet.
   has only edges that you lacked, in rising order, each once and with its lower node first.
 - Without any one fill edge, the graph isn't chordal. A chordal graph gets no fill, and none joins
   two separate pieces.
-- If you give an order, each fill edge is one that eliminating in that order would add. An order is
-  refused just when it doesn't have each node once, and the `BadOrder` holds its first fault.
+- If you complete in an order, each fill edge is one that eliminating in that order would add. An
+  order is refused just when it doesn't have each node once, and the `BadOrder` holds its first
+  fault.
 - A completion's structure is identical to the one that you get by adding the fill yourself and
   calling `recognize`, and eliminating your graph in its order adds exactly the fill. The order of
   your edges makes no difference to a completion.
+- Adding an edge to a completion gives a completion of your graph with that edge, however many you
+  add. So it's chordal, is exactly that graph plus the fill, and wastes none of it. Only a bad edge
+  is refused, with the same `BadEdge` as for a graph.
+- An edge that was yours, was fill or was safe brings no new fill, and every new fill edge touches
+  an end of the added one. An edge that was yours changes nothing, and one that was fill only leaves
+  the fill. It makes no difference which end you name first.
 - Every call in the table above ends, and without a panic, given nodes that exist and a count that
   isn't negative.
 
 **Where the proofs stop.** They assume that memory doesn't run out, and that Stet's standard library
 keeps its own claims. They show that a call ends, but not how soon. They don't say which hole you're
-shown, or which of several equally good answers you get, or how small a minimal fill is.
+shown, or which of several equally good answers you get, or how small a minimal fill is. They don't
+say how much of the old fill stays when you add an edge that was neither yours nor fill, and they
+take it that you haven't changed the `fill`.
 
 **Checked on every call:** `neighbors`, `is_safe_edge` and `safe_partners` check that they're given
 nodes. `recognize` also checks a hole before it returns one, and a completed graph gets its structure
@@ -181,9 +246,12 @@ from `recognize`. Both of those checks are proved to pass.
   seven nodes. Completions of those small graphs are checked against a plain elimination.
 - That with no order a node with the fewest remaining neighbors goes next, and how much fill that
   leaves on grids.
+- That an unsafe edge always brings some new fill, and that old fill is lost only where no result
+  could keep it all, which is compared with brute force on graphs of eight nodes.
 - That those three calls panic on a number that isn't a node.
 - The messages of `BadEdge`, `BadOrder` and `WrongWeightCount`.
 - The speeds above. test/speed.stet sets time limits on chordal graphs with hubs and large cliques.
   test/large_graphs.stet checks answers on graphs of up to a million nodes, some with a hole deep
   inside, and only prints their times. test/completion.stet gives each of its meshes, rings and
-  hubs 10 s. The slow shapes of completion, and the grid of a million nodes, were timed by hand.
+  hubs 10 s, to be completed or to take an edge. The slow shapes, the 30 by 30 by 30 grid and the
+  grid of a million nodes were timed by hand.

@@ -17,3 +17,11 @@ test "the example of completion in README.md gets the answers that it shows" {
   expect completion.structure.elimination_order() == [2, 4, 3, 1, 0]
   expect complete_in_order(graph, [0, 1, 2, 3, 4]).fill == [(1, 3)]
 }
+
+test "the example of adding an edge in README.md gets the answers that it shows" {
+  first = complete(Graph(6, [(0, 1), (1, 2), (2, 3), (3, 0), (2, 4), (4, 5)]))
+  expect first.fill == [(1, 3)]
+  second = first.with_edge(0, 5)
+  expect second.fill == [(1, 3), (1, 5), (2, 5), (3, 5)]
+  expect second.with_edge(5, 2).fill == [(1, 3), (1, 5), (3, 5)]
+}
