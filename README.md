@@ -192,49 +192,56 @@ half of the 11 million fill edges, and took 17 s. Completed with no order, it to
 The claims use the definitions in src/definitions.stet.
 
 **Proved,** for every graph and all weights:
-- A graph has exactly the edges that it was given, and only a bad edge is refused.
-- A `BadEdge` holds one of your edges that has the fault it names, and a `WrongWeightCount` holds
-  the two counts.
-- `recognize` always reaches a verdict, and it's the right one. A refusal shows a loop of at least
-  four different nodes with no edge across it, and a graph that's accepted has no such loop.
-- The search that `recognize` runs is lexicographic: the first visited node to be joined to just one
-  of two waiting nodes puts that one ahead.
-- The order of the edges, their directions and their repeats make no difference, and nor does adding
-  one later by `with_edge`. You get the identical hole or structure, from which every other answer
-  is worked out.
-- The structure's elimination order has every node, and each one's later neighbors form a clique.
-- The maximal cliques are all there, each once, with nothing else. No clique is larger than the
-  largest one.
+- Every call in the table of calls ends, and without a panic, given nodes that exist and a node count
+  that isn't negative.
+- A graph has exactly the edges that it was given. Only a bad edge is refused, and the `BadEdge`
+  holds one of your edges that has the fault it names.
+- `recognize` always gives the right verdict. A refusal shows a loop of at least four different nodes
+  with no edge across it, and a graph that's accepted has no such loop.
+- The search that `recognize` runs is a lexicographic breadth-first search.
+- The same edges always give the same hole, structure or completion, whatever their order,
+  directions and repeats, and even if one came later by `graph.with_edge`.
+
+Proved of a structure:
+- Its elimination order has every node, and each one's later neighbors form a clique.
+- The maximal cliques are all there, each once, with nothing else. No clique has more members than
+  `largest_clique()`.
 - No edge joins two nodes of one color. The coloring uses exactly as many colors as the largest
   clique has members, and no coloring has fewer.
 - No edge joins two nodes of an independent set, its weight is their total, and no other such set is
-  heavier (or, for the largest, larger).
+  heavier (or, for the largest, larger). A `WrongWeightCount` holds the two counts.
 - A missing edge is called safe if and only if the graph is still chordal with it, whether you ask
   about one edge or list them.
-- Every graph has a completion, which is chordal and is exactly your graph plus the fill. The fill
-  has only edges that you lacked, in rising order, each once and with its lower node first.
-- Without any one fill edge, the graph isn't chordal. A chordal graph gets no fill, and none joins
-  two separate pieces.
-- If you complete in an order, each fill edge is one that eliminating in that order would add. An
-  order is refused just when it doesn't have each node once, and the `BadOrder` holds its first
-  fault.
-- A completion's structure is identical to the one that you get by adding the fill yourself and
-  calling `recognize`, and eliminating your graph in its order adds exactly the fill. The order of
-  your edges makes no difference to a completion.
-- Adding an edge to a completion gives a completion of your graph with that edge, however many you
-  add. So it's chordal, is exactly that graph plus the fill, and wastes none of it. Only a bad edge
-  is refused, with the same `BadEdge` as for a graph.
-- An edge that was yours, was fill or was safe brings no new fill, and every new fill edge touches
-  an end of the added one. An edge that was yours changes nothing, and one that was fill only leaves
-  the fill. It makes no difference which end you name first.
-- Every call in the table above ends, and without a panic, given nodes that exist and a count that
-  isn't negative.
 
-**Where the proofs stop.** They assume that memory doesn't run out, and that Stet's standard library
-keeps its own claims. They show that a call ends, but not how soon. They don't say which hole you're
-shown, or which of several equally good answers you get, or how small a minimal fill is. They don't
-say how much of the old fill stays when you add an edge that was neither yours nor fill, and they
-take it that you haven't changed the `fill`.
+Proved of a completion:
+- Every graph has one. It's chordal, and is exactly your graph plus the fill. The fill has only edges
+  that you lacked, in rising order, each once and with its lower node first.
+- Without any one fill edge, the graph isn't chordal. A chordal graph gets no fill, and no fill joins
+  two separate pieces.
+- Eliminating your graph in the structure's order adds exactly the fill.
+- `complete` and `complete_in_order` give the very structure that you'd get by adding the fill
+  yourself and calling `recognize`.
+- `complete_in_order` gives only fill that eliminating in your order would add. It refuses an order
+  just when that doesn't have each node once, and the `BadOrder` holds the first fault.
+
+Proved of adding an edge to a completion:
+- However many edges you add, the result is a completion of your graph with them, so the first three
+  rules of a completion hold. Only a bad edge is refused, and the `BadEdge` names a fault that it has.
+- An edge that was yours, was fill or was safe brings no new fill. Every new fill edge touches an end
+  of the added one.
+- An edge that was yours changes nothing. One that was fill is taken off that list, and nothing else
+  changes.
+- It makes no difference which end you name first.
+
+**Where the proofs stop.**
+- They assume that memory doesn't run out, that Stet's standard library keeps its own claims, and
+  that you haven't changed a completion's `fill`.
+- They show that a call ends, but not how soon. REVIEWS.md has meshes that take minutes.
+- They don't say which hole you're shown, which of several equally good answers you get, or how small
+  a minimal fill is.
+- They don't say how much of the old fill stays when you add an edge that was neither yours nor fill.
+- After `completion.with_edge`, they don't say that the structure is the very one that `recognize`
+  would give. Its answers are still proved right.
 
 **Checked on every call:** `neighbors`, `is_safe_edge` and `safe_partners` check that they're given
 nodes. `recognize` also checks a hole before it returns one, and a completed graph gets its structure
