@@ -5,6 +5,8 @@ part of chordal
 // The fill is the edges that were added, in rising order and with their lower nodes first. The
 // structure is that of the graph with those edges in it.
 pub data Completion { fill: List<(Int, Int)>, structure: Structure }
+  // Whoever holds one, its fill has only edges that the structure has, and can't do without.
+  claim every (a, b) in @fill { @structure.graph.joins(a, b) and @structure.graph.needs_edge(a, b) }
 
 // A wrong length holds the order's number of entries, and then the graph's number of nodes.
 pub type BadOrder = wrong_length(Int, Int) | unknown_node(Int) | repeated_node(Int)

@@ -49,4 +49,18 @@ expect 5 'completion.fill.push((0, 1))' '4, 1' "$refused|$pentagon"
 expect 5 'completion = Completion { fill: [], structure: completion.structure }' '4, 1' \
   "$refused|$pentagon"
 
+# These are the other ways to write to a record or to make one, for each of its two fields.
+for change in \
+  'completion.fill = []' \
+  'completion.fill[0] = (0, 1)' \
+  'for edit edge in completion.fill { edge = (0, 1) }' \
+  '_ = replace(edit completion.fill, [])' \
+  'completion = Completion { ..completion, fill: [] }' \
+  'completion.structure = ring(6).structure' \
+  'completion.structure.graph = ring(6).structure.graph' \
+  'completion = Completion { ..completion, structure: ring(6).structure }'
+do
+  expect 5 "$change" '4, 1' "$refused|$pentagon"
+done
+
 exit $status
