@@ -1,13 +1,10 @@
 # Notes
 
 ## Open questions about the spec
-- When an edge is added, how far "can" the old fill carry over? Rule 9 comes first, so old fill that
-  the edge makes needless is dropped, even if the edge was safe. We take it that all of the old fill
-  has to stay whenever some result within the rules keeps it all. Where none does, we don't search
-  for the result that keeps the very most.
-- Must adding an edge take only seconds even if it frees millions of fill edges? We take it that it
-  needn't. That takes a poor order on two meshes that meet only at the edge's ends, and README.md
-  has one that takes 17 s.
+- Is `Completion { fill, structure } = complete(graph)` code that only reads? Stet takes a pattern on
+  a call's result to move the fields out, which read-only fields refuse, so it now needs the result
+  named first. We take it that this is fine, since the compiler points to the line. Any design that
+  allows it also lets a caller swap the structure, which could then only be refused by a panic.
 
 ## Rules that must always hold
 1. If my graph is refused, I'm shown a loop of at least four of its nodes with no edge across it.
@@ -25,6 +22,8 @@
 11. If the edge that I add to a completion was mine already, was fill or was safe, I get no new fill
     edge.
 12. Every new fill edge touches an end of the edge that I added.
+13. Whatever I've done with the fill that I was shown, adding an edge gives a completion of my own
+    graph with that edge.
 
 ## Other rules
 - A hole isn't always the graph's shortest, and may start at any of its nodes.
@@ -52,10 +51,10 @@
   and 9 hold of it. The old one stays usable. A bad edge fails as it does for a graph.
 - Adding an edge that the graph had changes nothing. One that was fill leaves the fill, and the
   structure stays as it was. Any other that isn't safe brings some new fill.
+- When an edge is added, wasting no fill comes first. All of the old fill stays whenever the rules
+  allow that. Otherwise the result needn't keep the very most.
 - The same completion and edge always give the same result, whichever end is named first.
 - Adding an edge to a completed mesh of tens of thousands of nodes takes seconds at most, except
-  after those poor orders, or in the case above.
+  after those poor orders, or if it frees millions of fill edges.
 - An added edge's new fill is all at one end, which is the one that loses less old fill. If they
   tie, it's at the one that needs less new fill, and then at the lower.
-- The caller's graph is a completion's structure without its fill. If they've changed the fill, any
-  entry that isn't an edge of the structure is ignored in working that out.

@@ -123,7 +123,11 @@ the most that could be kept. On a mesh little is lost, but an edge across a ring
 that it crosses.
 
 The result may differ from completing afresh, and an order that you gave earlier doesn't limit it.
-Your graph is taken to be the structure's without the `fill`, so don't change that list.
+
+A completion is read-only: code that changes one, moves a field out of one or builds one from parts
+doesn't compile. To use up the fill, make your own list with `var mine = copy completion.fill`. A
+pattern on a call's result moves its fields, so name the result first, and then write
+`Completion { fill, structure } = completion`.
 
 ## Speed
 Recognition, cliques, coloring and independent sets take time linear in the graph's size, apart from
@@ -234,8 +238,7 @@ Proved of adding an edge to a completion:
 - It makes no difference which end you name first.
 
 **Where the proofs stop.**
-- They assume that memory doesn't run out, that Stet's standard library keeps its own claims, and
-  that you haven't changed a completion's `fill`.
+- They assume that memory doesn't run out, and that Stet's standard library keeps its own claims.
 - They show that a call ends, but not how soon. REVIEWS.md has meshes that take minutes.
 - They don't say which hole you're shown, which of several equally good answers you get, or how small
   a minimal fill is.

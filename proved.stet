@@ -103,7 +103,8 @@ pub fn completion_is_recognized(
 ) -> ProofOnly<Bool> {
   claim if succeeds { result }
 
-  Completion { fill, structure } = completion_of(Graph(node_count, edges), order)
+  completion = completion_of(Graph(node_count, edges), order)
+  Completion { fill, structure } = completion
   by_hand = Graph(node_count, edges + fill)
   proof graphs.edges_decide_the_graph(by_hand, structure.graph)
   verdict = recognize(by_hand)

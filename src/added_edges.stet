@@ -50,15 +50,13 @@ pub fn Completion.with_edge(self, a: Int, b: Int) -> Completion fails BadEdge {
   }
 
   graph = graphs.without_edges(@structure.graph, @fill).with_edge(low, high)
+  prove @structure.graph.needs_fill_away_from(graph, [])
   refill = @structure.best_refill(graph, low, high)
   completed = graphs.without_edges(refill.joined, refill.waste)
   prove every own: Graph, larger: Graph {
-    if @completes(own) and larger.adds_edge(own, a, b) {
-      identical(larger, graph) and completed.completes(graph)
-    }
+    if @completes(own) and larger.adds_edge(own, a, b) { identical(larger, graph) }
   } by {
     graphs.edges_decide_the_graph(larger, graph)
-    prove @structure.graph.needs_fill_away_from(graph, [])
   }
 
   after = completion_from(graph, completed)

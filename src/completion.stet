@@ -3,10 +3,13 @@
 part of chordal
 
 // The fill is the edges that were added, in rising order and with their lower nodes first. The
-// structure is that of the graph with those edges in it.
-pub data Completion { fill: List<(Int, Int)>, structure: Structure }
+// structure is that of the graph with those edges in it. The two say together which edges are the
+// caller's, so only this package can make or change one. To use up the fill, copy it.
+pub type Completion { pub readonly fill: List<(Int, Int)>, pub readonly structure: Structure }
   // Whoever holds one, its fill has only edges that the structure has, and can't do without.
-  claim every (a, b) in @fill { @structure.graph.joins(a, b) and @structure.graph.needs_edge(a, b) }
+  claim every (a, b) in @fill {
+    @structure.graph.joins(a, b) and @structure.graph.needs_edge(a, b)
+  }
 
 // A wrong length holds the order's number of entries, and then the graph's number of nodes.
 pub type BadOrder = wrong_length(Int, Int) | unknown_node(Int) | repeated_node(Int)
@@ -95,20 +98,23 @@ fn without_waste(graph: Graph, elimination: Elimination) -> Completion {
 }
 
 fn completion_from(graph: Graph, take completed: Graph) -> Completion {
-  proved require completed.is_chordal(), completed.extends(graph)
-  claim identical(result.structure.graph, completed)
+  proved require completed.completes(graph)
+  claim identical(result.structure.graph, completed) and result.completes(graph)
   claim every a: Int, b: Int {
     result.fill.has((a, b)) == (a < b and completed.joins(a, b) and not graph.joins(a, b))
   }
 
-  claim if completed.completes(graph) { result.completes(graph) }
   claim never panics
   claim terminates
 
   :chordal(structure) = recognize(completed) else panic("thinning keeps a graph chordal")
   fill = added_edges(graph, structure.graph)
+  prove every (a, b) in fill { structure.graph.joins(a, b) and not graph.joins(a, b) } by {
+    prove fill.has((a, b))
+  }
+
   completion = Completion { fill, structure }
-  proof if completion.structure.graph.completes(graph) { keeps_every_promise(graph, completion) }
+  proof keeps_every_promise(graph, completion)
   completion
 }
 

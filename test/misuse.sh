@@ -21,7 +21,8 @@ fn ring(length: Size) -> Completion {
 fn main() {
   var completion = ring($1)
   $2
-  Completion { fill, structure } = completion.with_edge($3)
+  after = completion.with_edge($3)
+  Completion { fill, structure } = after
   colors = structure.best_coloring().color_count
   Console.print("answer: {fill} {structure.maximal_cliques().sorted()} {colors}")
 }
@@ -38,7 +39,7 @@ expect() {
   fi
 }
 
-refused='error: private-field: '
+refused='main.stet:10:[0-9]+: error: private-field: '  # That's the line of the change.
 square='^answer: \[\] \[\[0, 1, 2\], \[0, 2, 3\]\] 3$'
 pentagon='^answer: \[\(2, 4\)\] \[\[0, 1, 4\], \[1, 2, 4\], \[2, 3, 4\]\] 3$'
 

@@ -152,13 +152,13 @@ test "larger graphs take one edge after another" (seed: u32) {
   }
 }
 
-test "a fill that its caller has changed still says which edges are theirs" {
-  var before = in_rising_order(6, ring(0, 4) + [(2, 4), (4, 5)])
-  expected = before.with_edge(0, 2).fill
-  before.fill = [(9, -1), (3, 1), (2, 2), (0, 5), (3, 1)]
-  expect before.with_edge(0, 2).fill == expected
+test "using up a copy of the fill doesn't spoil the next answer" {
+  square = complete(Graph(4, ring(0, 4)))
+  var mine = copy square.fill
+  expect mine.pop() == (1, 3) and mine.is_empty()
 
-  // Now the square's diagonal counts as their own, so it stays.
-  before.fill.clear()
-  expect before.with_edge(0, 2).structure.graph.has_edge(1, 3)
+  after = square.with_edge(0, 2)
+  expect after.fill == []
+  expect after.structure.maximal_cliques().sorted() == [[0, 1, 2], [0, 2, 3]]
+  expect after.structure.best_coloring().color_count == 3
 }
