@@ -2,69 +2,7 @@
 // long.
 
 import chordal { Completion, Graph, complete, complete_in_order, recognize }
-import random
-
-type Edges = List<(Int, Int)>
-
-// Each node is joined to those beside it, in every direction. They're numbered row by row.
-fn mesh(side: Size, dimensions: Size) -> Edges {
-  var edges = Edges()
-  for axis in 0..dimensions {
-    step = side.pow(axis)
-    for node in 0..side.pow(dimensions) {
-      if (node / step) % side > 0 { edges.push((node - step, node)) }
-    }
-  }
-
-  edges
-}
-
-fn ring(first: Int, length: Size) -> Edges {
-  List.filled_by(length, at => (first + at, first + (at + 1) % length))
-}
-
-fn spokes(hub: Int, count: Size, gap: Size = 1) -> Edges {
-  List.filled_by(count, at => (hub, at * gap))
-}
-
-// Each node is joined to the `width` nodes before it.
-fn band(node_count: Size, width: Size) -> Edges {
-  var edges = Edges()
-  for node in 0..node_count {
-    for other in max(0, node - width)..node { edges.push((other, node)) }
-  }
-
-  edges
-}
-
-fn graph_of(edges: Edges) -> Graph {
-  highest = edges.map(((a, b)) => max(a, b)).max() else panic("it has edges")
-  Graph(highest + 1, edges) catch e { panic("{e}") }
-}
-
-fn random_order(graph: Graph) -> List<Int> {
-  var rng = random.new(1), order = graph.nodes()
-  rng.shuffle(edit order)
-  order
-}
-
-fn renumbered(edges: Edges) -> Graph {
-  numbers = random_order(graph_of(edges))
-  graph_of(edges.map(((a, b)) => (numbers[a], numbers[b])))
-}
-
-// The work gets three tries, in case the machine stalls.
-fn timed(name: Str, work: fn() -> Completion) -> Completion {
-  for _ in 0..3 {
-    start = Clock.monotonic()
-    completion = work()
-    spent = Clock.monotonic() - start
-    Console.print("{name}: {completion.fill.size.with_commas()} fill edges in {spent.ms()} ms")
-    if spent < 10s { return completion }
-  }
-
-  panic("{name} took too long")
-}
+import ./helpers { Edges, band, graph_of, mesh, random_order, renumbered, ring, spokes, timed }
 
 fn own_fill(name: Str, graph: Graph) -> Size { timed(name, () => complete(graph)).fill.size }
 

@@ -1,0 +1,66 @@
+// Large graphs for the scripts to complete, and a way to time that.
+
+import chordal { Completion, Graph }
+import random
+
+pub type Edges = List<(Int, Int)>
+
+// Each node is joined to those beside it, in every direction. They're numbered row by row.
+pub fn mesh(side: Size, dimensions: Size) -> Edges {
+  var edges = Edges()
+  for axis in 0..dimensions {
+    step = side.pow(axis)
+    for node in 0..side.pow(dimensions) {
+      if (node / step) % side > 0 { edges.push((node - step, node)) }
+    }
+  }
+
+  edges
+}
+
+pub fn ring(first: Int, length: Size) -> Edges {
+  List.filled_by(length, at => (first + at, first + (at + 1) % length))
+}
+
+pub fn spokes(hub: Int, count: Size, gap: Size = 1) -> Edges {
+  List.filled_by(count, at => (hub, at * gap))
+}
+
+// Each node is joined to the `width` nodes before it.
+pub fn band(node_count: Size, width: Size) -> Edges {
+  var edges = Edges()
+  for node in 0..node_count {
+    for other in max(0, node - width)..node { edges.push((other, node)) }
+  }
+
+  edges
+}
+
+pub fn graph_of(edges: Edges) -> Graph {
+  highest = edges.map(((a, b)) => max(a, b)).max() else panic("it has edges")
+  Graph(highest + 1, edges) catch e { panic("{e}") }
+}
+
+pub fn random_order(graph: Graph) -> List<Int> {
+  var rng = random.new(1), order = graph.nodes()
+  rng.shuffle(edit order)
+  order
+}
+
+pub fn renumbered(edges: Edges) -> Graph {
+  numbers = random_order(graph_of(edges))
+  graph_of(edges.map(((a, b)) => (numbers[a], numbers[b])))
+}
+
+// The work gets three tries, in case the machine stalls.
+pub fn timed(name: Str, work: fn() -> Completion, limit: Duration = 10s) -> Completion {
+  for _ in 0..3 {
+    start = Clock.monotonic()
+    completion = work()
+    spent = Clock.monotonic() - start
+    Console.print("{name}: {completion.fill.size.with_commas()} fill edges in {spent.ms()} ms")
+    if spent < limit { return completion }
+  }
+
+  panic("{name} took too long")
+}
