@@ -18,6 +18,23 @@ pub fn mesh(side: Size, dimensions: Size) -> Edges {
   edges
 }
 
+// A grid that needn't be square.
+pub fn strip(width: Size, rows: Size) -> Edges {
+  nodes = List.filled_by(width * rows, node => node)
+  nodes.filter(node => node % width > 0).map(node => (node - 1, node))
+    + nodes[width..].map(node => (node - width, node))
+}
+
+// The edges that wrap a strip from its last row to its first.
+pub fn wrap_rows(width: Size, rows: Size) -> Edges {
+  List.filled_by(width, column => (column, (rows - 1) * width + column))
+}
+
+// The edges that wrap it from its last column to its first.
+pub fn wrap_columns(width: Size, rows: Size) -> Edges {
+  List.filled_by(rows, row => (row * width, (row + 1) * width - 1))
+}
+
 pub fn ring(first: Int, length: Size) -> Edges {
   List.filled_by(length, at => (first + at, first + (at + 1) % length))
 }
@@ -50,6 +67,23 @@ pub fn random_order(graph: Graph) -> List<Int> {
 pub fn renumbered(edges: Edges) -> Graph {
   numbers = random_order(graph_of(edges))
   graph_of(edges.map(((a, b)) => (numbers[a], numbers[b])))
+}
+
+// Of nodes with as many neighbors, the lowest comes first.
+pub fn by_degree(graph: Graph) -> List<Int> {
+  graph.nodes().sorted_by(node => graph.neighbors(node).size)
+}
+
+// The graph has to be in one piece.
+pub fn breadth_first(graph: Graph, starts: [Int]) -> List<Int> {
+  var order = copy starts, seen = Set.of(starts)
+  for at in 0..graph.node_count() {
+    found = graph.neighbors(order[at]).filter(node => not seen.has(node))
+    seen.extend(found)
+    order.extend(found)
+  }
+
+  order
 }
 
 // The work gets three tries, in case the machine stalls.
