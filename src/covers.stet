@@ -83,3 +83,13 @@ pub spec fn Cover.shared(self, a: Int, b: Int) -> Int {
 
   @cliques.count(clique => clique.has(a) and clique.has(b))
 }
+
+pub proof fn Cover.shares_twice(self, this: Int, that: Int, a: Int, b: Int) {
+  require 0 <= this < @cliques.size, 0 <= that < @cliques.size, this != that
+  claim if @cliques[this].has(a)
+      and @cliques[this].has(b)
+      and @cliques[that].has(a)
+      and @cliques[that].has(b) {
+    @shared(a, b) > 1
+  }
+}

@@ -176,6 +176,43 @@ pub fn has_sorted(nodes: [Int], node: Int) -> Bool {
   nodes.get(nodes.partition_point(other => other < node)) == node
 }
 
+// Trying a guess first saves most of the searches on a walk through two lists that are much alike.
+pub fn find_sorted(nodes: [Int], node: Int, guess: Int) -> Int? {
+  proved require is_rising(nodes)
+  claim if result is some(at) {
+    0 <= at < nodes.size and nodes[at] == node
+  } else {
+    not nodes.has(node)
+  }
+
+  if nodes.get(guess) == node { return guess }
+  at = nodes.partition_point(other => other < node)
+  if nodes.get(at) == node { at } else { none }
+}
+
+pub fn without_nodes(nodes: [Int], unwanted: [Int]) -> List<Int> {
+  proved require is_rising(nodes), is_rising(unwanted)
+  claim is_rising(result) and result.size <= nodes.size
+  claim every node: Int {
+    result.has(node) == (nodes.has(node) and not unwanted.has(node))
+  }
+
+  claim never panics
+
+  if unwanted.is_empty() { return copy nodes }
+  var rest = List<Int>(), guess = 0
+  for done, node in nodes {
+    invariant is_rising(rest) and rest.size <= done
+    invariant every other: Int {
+      rest.has(other) == (nodes[..done].has(other) and not unwanted.has(other))
+    }
+
+    if find_sorted(unwanted, node, guess) is some(at) { guess = at + 1 } else { rest.push(node) }
+  }
+
+  rest
+}
+
 // A graph keeps no trace of how its edges were given, so no answer can depend on that.
 pub proof fn edges_decide_the_graph(this: Graph, that: Graph) {
   require this.node_count() == that.node_count()

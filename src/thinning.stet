@@ -8,8 +8,11 @@ part lemmas/thinning, lemmas/first_cliques, lemmas/given_cliques, lemmas/splits
 
 import ./covers { Cover }
 import ./elimination { Elimination }
-import ./graphs { Graph, is_rising, is_subset, sort_uniquely }
+import ./graphs { Graph, is_rising, is_subset, sort_uniquely, without_nodes }
 import ./tallies { Tally }
+
+// Cliques that overlap most tend to be close in a node's list. We look this far on each side.
+const nearby_count = 8
 
 // Returns the graph with as much of a finished elimination's fill as it needs to be chordal.
 pub fn thinned(graph: Graph, elimination: Elimination) -> Graph {
@@ -275,13 +278,15 @@ fn Thinning.split(edit self, graph: Graph, node: Int, id: Int) -> Int? {
   kept = @without_wasted(graph, node, clique)
   if kept.size == clique.size { return none }
   others = clique.filter(other => other != node)
+  ends = without_nodes(others, kept)
   spec cut = Cut { id, node, kept, others }
   prove cut.fits(graph, @cover)
 
   @tally.forget(clique)
   @cover.drop(id)
   spec dropped = @cover
-  if @cover.holder(others) is none { @cover.add(others) } else { @suspects.add_all(@cover, others) }
+  wider = @cover.holder(others)
+  if wider is none { @cover.add(others) }
   spec halfway = @cover
   holder = @cover.holder(kept)
   if holder is none {
@@ -290,6 +295,11 @@ fn Thinning.split(edit self, graph: Graph, node: Int, id: Int) -> Int? {
   }
 
   proof cut_keeps_all(graph, cut, before.cover, dropped, halfway, @cover)
+  if wider is some(outer) {
+    proof cut_frees_only_at_its_ends(graph, cut, before.cover, dropped, halfway, @cover, ends)
+    @suspects.add_all(@cover, fewest_suspects(@cover, outer, others, ends))
+  }
+
   prove every a: Int, b: Int {
     if before.suspects_all_waste(graph) and wastes(graph, @cover, a, b) {
       @suspects.has(a) or @suspects.has(b)
@@ -303,6 +313,39 @@ fn Thinning.split(edit self, graph: Graph, node: Int, id: Int) -> Int? {
   }
 
   holder
+}
+
+// These nodes are now in one clique fewer, but no edge is wasted that's in `outer` and in a second
+// clique. So it's enough to suspect those that a second one lacks. The split's other half lacks
+// just the `ends` of the edges that went. A clique near `outer` may lack fewer, and then a few
+// nodes shed many edges at once, where many would have shed them one at a time.
+fn fewest_suspects(cover: Cover, outer: Int, nodes: [Int], take ends: List<Int>) -> List<Int> {
+  proved require 0 <= outer < cover.cliques.size, is_subset(nodes, cover.cliques[outer])
+  proved require is_rising(nodes),
+    ends.size > 0,
+    is_subset(ends, nodes),
+    is_shared_away_from(cover, nodes, ends)
+  claim is_subset(result, nodes) and is_shared_away_from(cover, nodes, result)
+  claim never panics
+
+  ids = cover.ids_at[ends[0]]
+  at = ids.partition_point(id => id < outer)
+  var fewest = ends
+  for id in ids[max(at - nearby_count, 0)..min(at + 1 + nearby_count, ids.size)] {
+    invariant is_subset(fewest, nodes) and is_shared_away_from(cover, nodes, fewest)
+
+    if id == outer or fewest.size == 1 { continue }
+    lacked = without_nodes(nodes, cover.cliques[id])
+    prove every a in nodes, b in nodes {
+      lacked.has(a) or lacked.has(b) or cover.shared(a, b) > 1
+    } by {
+      cover.shares_twice(outer, id, a, b)
+    }
+
+    if lacked.size < fewest.size { fewest = lacked }
+  }
+
+  fewest
 }
 
 fn Thinning.without_wasted(self, graph: Graph, node: Int, clique: [Int]) -> List<Int> {

@@ -86,6 +86,39 @@ proof fn cut_changes_counts(
       + Int(cut.kept.has(a) and cut.kept.has(b) and not halfway.holds(cut.kept))
 }
 
+// No one clique holds both halves, so any two nodes that are in both still share two cliques.
+proof fn cut_frees_only_at_its_ends(
+  graph: Graph,
+  cut: Cut,
+  before: Cover,
+  dropped: Cover,
+  halfway: Cover,
+  after: Cover,
+  ends: [Int],
+) {
+  require cut.fits(graph, before), cut.is_made(before, dropped, halfway, after)
+  require every node in cut.others { cut.kept.has(node) or ends.has(node) }
+  claim is_shared_away_from(after, cut.others, ends)
+
+  cut_removes_edges(graph, cut, before, dropped, halfway, after)
+  taking_in(halfway, dropped, cut.others)
+  taking_in(after, halfway, cut.kept)
+  prove after.holds(cut.others) and after.holds(cut.kept)
+  if after.cliques.find_where(clique => is_subset(cut.others, clique)) is some(this) {
+    if after.cliques.find_where(clique => is_subset(cut.kept, clique)) is some(that) {
+      prove every node in cut.others {
+        if this == that { after.links(cut.node, node) }
+      }
+
+      prove every a in cut.others, b in cut.others {
+        ends.has(a) or ends.has(b) or after.shared(a, b) > 1
+      } by {
+        after.shares_twice(this, that, a, b)
+      }
+    }
+  }
+}
+
 // No other clique has an edge that the cut removes.
 proof fn is_only_clique(graph: Graph, cut: Cut, cover: Cover) {
   require cut.fits(graph, cover)

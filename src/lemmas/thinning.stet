@@ -101,6 +101,10 @@ spec fn only_wastes_at(graph: Graph, cover: Cover, nodes: [Int]) -> Bool {
   }
 }
 
+spec fn is_shared_away_from(cover: Cover, nodes: [Int], suspects: [Int]) -> Bool {
+  every a in nodes, b in nodes { suspects.has(a) or suspects.has(b) or cover.shared(a, b) > 1 }
+}
+
 spec fn has_no_waste(graph: Graph, cover: Cover) -> Bool {
   every a: Int, b: Int { not wastes(graph, cover, a, b) }
 }
