@@ -50,7 +50,6 @@ pub fn Completion.with_edge(self, a: Int, b: Int) -> Completion fails BadEdge {
   }
 
   graph = graphs.without_edges(@structure.graph, @fill).with_edge(low, high)
-  prove @structure.graph.needs_fill_away_from(graph, [])
   refill = @structure.best_refill(graph, low, high)
   completed = graphs.without_edges(refill.joined, refill.waste)
   prove every own: Graph, larger: Graph {
@@ -77,7 +76,7 @@ type Refill { joined: Graph, waste: List<(Int, Int)>, cost: (Int, Int) }
 // one of these does.
 fn Structure.best_refill(self, graph: Graph, a: Int, b: Int) -> Refill {
   proved require @lacks_only(graph, a, b)
-  claim result.fits(@graph, graph)
+  claim result.joined.can_shed(graph, result.waste)
   claim every x: Int, y: Int {
     if result.joined.joins(x, y) and not @graph.joins(x, y) and not graph.joins(x, y) {
       not @is_safe_edge(a, b) and (x == a or x == b or y == a or y == b)
@@ -105,18 +104,14 @@ fn Structure.best_refill(self, graph: Graph, a: Int, b: Int) -> Refill {
 fn Structure.refill(self, graph: Graph, hub: Int, far: Int, nodes: [Int]) -> Refill {
   proved require @lacks_only(graph, hub, far), nodes.has(far), @graph.can_join(hub, nodes)
   proved require every node in nodes { @graph.has_node(node) }
-  claim result.fits(@graph, graph) and result.joined.adds_hub(@graph, hub, nodes)
+  claim result.joined.can_shed(graph, result.waste) and result.joined.adds_hub(@graph, hub, nodes)
   claim never panics
   claim terminates
 
   :chordal(joined) =
     recognize(graphs.with_hub(@graph, hub, nodes)) else panic("the hub's edges cross every hole")
 
-  // An old edge is only freed by a new one across its square, so its ends are the hub's neighbors.
-  suspects = @graph.neighbors(hub) + [hub]
-  proof only_the_hub_frees_edges(graph, @graph, joined.graph, hub, nodes, suspects)
-  turns = sweep(@graph, hub, far)
-  waste = thinning.waste(graph, joined.graph, joined.maximal_cliques(), suspects, turns)
+  waste = thinning.waste(graph, joined.graph, joined.order.reversed(), sweep(@graph, hub, far))
   lost = waste.count(((a, b)) => @graph.has_edge(a, b))
   added = nodes.count(node => node != hub and not @graph.has_edge(hub, node))
   Refill { cost: (lost, added - (waste.size - lost)), joined: joined.graph, waste }

@@ -94,7 +94,9 @@ fn without_waste(graph: Graph, elimination: Elimination) -> Completion {
   claim never panics
   claim terminates
 
-  completion_from(graph, thinning.thinned(graph, elimination))
+  filled = elimination.filled_graph()
+  waste = thinning.waste(graph, filled, elimination.order, none)
+  completion_from(graph, graphs.without_edges(filled, waste))
 }
 
 fn completion_from(graph: Graph, take completed: Graph) -> Completion {

@@ -133,36 +133,11 @@ pub spec fn Graph.drops_edges(self, larger: Graph, edges: [(Int, Int)]) -> Bool 
   }
 }
 
-// Without these edges, this graph is chordal and has all of the smaller one. If `is_all` is set, it
-// then has no waste.
-pub spec fn Graph.can_shed(self, smaller: Graph, edges: [(Int, Int)], is_all: Bool) -> Bool {
-  every thinner: Graph {
-    if thinner.drops_edges(self, edges) {
-      thinner.is_chordal()
-        and thinner.extends(smaller)
-        and (thinner.completes(smaller) or not is_all)
-    }
+// This graph has these edges, and without them it's a completion of the smaller one.
+pub spec fn Graph.can_shed(self, smaller: Graph, edges: [(Int, Int)]) -> Bool {
+  (every (a, b) in edges { @joins(a, b) }) and every thinner: Graph {
+    if thinner.drops_edges(self, edges) { thinner.completes(smaller) }
   }
-}
-
-// Of its edges that the smaller graph lacks, it needs each that has no end among these nodes.
-pub spec fn Graph.needs_fill_away_from(self, smaller: Graph, nodes: [Int]) -> Bool {
-  every a: Int, b: Int {
-    if @joins(a, b) and not smaller.joins(a, b) {
-      nodes.has(a) or nodes.has(b) or @needs_edge(a, b)
-    }
-  }
-}
-
-// These are its maximal cliques, each once and in rising order.
-pub spec fn Graph.has_maximal_cliques(self, cliques: [List<Int>]) -> Bool {
-  (every clique in cliques { @is_maximal_clique(clique) and is_rising(clique) })
-    and (every j in 0..cliques.size, i in 0..j { cliques[i] != cliques[j] })
-    and every nodes: List<Int> {
-      if nodes.size > 0 and @is_clique(nodes) {
-        any clique in cliques { is_subset(nodes, clique) }
-      }
-    }
 }
 
 // This graph is the smaller one with the hub joined to these nodes, and is otherwise the same.

@@ -153,6 +153,28 @@ pub fn Elimination.eliminate(edit self, node: Int) {
   }
 }
 
+// Returns the graph with all of a finished elimination's fill.
+pub fn Elimination.filled_graph(self) -> Graph {
+  proved require @done == @rows.size
+  claim every a: Int, b: Int { result.joins(a, b) == @joins(a, b) }
+  claim @order.is_perfect(result)
+  claim never panics
+
+  var edges = List<(Int, Int)>()
+  for node, row in @rows {
+    invariant every a: Int, b: Int { edges.has((a, b)) == (0 <= a < node and @rows[a].has(b)) }
+
+    edges.append(row.map(other => (node, other)))
+  }
+
+  prove every (a, b) in edges { 0 <= a < @rows.size and @rows[a].has(b) } by {
+    prove edges.has((a, b))
+  }
+
+  prove every node in 0..@rows.size { @has_gone(node) }
+  Graph(@rows.size, edges) catch _ { panic("each edge joins two nodes") }
+}
+
 proof fn replaces_cliques(before: Cover, dropped: Cover, after: Cover, node: Int, row: [Int]) {
   require dropped.cliques.size == before.cliques.size, after.cliques == dropped.cliques + [row]
   require every id, clique in before.cliques {

@@ -101,17 +101,14 @@ pub fn with_hub(graph: Graph, hub: Int, nodes: [Int]) -> Graph {
   Graph { adjacent }
 }
 
-// Returns the graph without whichever of these edges it has.
 pub fn without_edges(graph: Graph, edges: [(Int, Int)]) -> Graph {
+  proved require every (a, b) in edges { graph.joins(a, b) }
   claim result.drops_edges(graph, edges)
   claim never panics
 
-  cut = Graph(graph.node_count(), edges.filter(((a, b)) => graph.has_edge(a, b))) catch _ {
-    panic("each edge joins two nodes")
-  }
-
+  cut = Graph(graph.node_count(), edges) catch _ { panic("each edge joins two nodes") }
   adjacent = List.filled_by(graph.node_count(), node => {
-    graph.adjacent[node].filter(other => not cut.has_edge(node, other))
+    without_nodes(graph.adjacent[node], cut.adjacent[node])
   })
 
   Graph { adjacent }

@@ -40,6 +40,15 @@ pub spec fn Order.is_lexicographic(self, graph: Graph, visited: Int) -> Bool {
   }
 }
 
+// Each node's later neighbors are a clique.
+pub spec fn Order.is_perfect(self, graph: Graph) -> Bool {
+  @nodes.size == graph.node_count() and every node: Int, a: Int, b: Int {
+    if a != b and graph.joins_both(node, a, b) and @rank(node) < min(@rank(a), @rank(b)) {
+      graph.joins(a, b)
+    }
+  }
+}
+
 pub fn Order.new(node_count: Size) -> Order {
   claim result.nodes.size == node_count
 
@@ -53,6 +62,13 @@ pub fn Order.move(edit self, node: Int, rank: Int) {
   displaced = @nodes[rank]
   @nodes.swap(rank, @ranks[node])
   @ranks.swap(node, displaced)
+}
+
+pub fn Order.reversed(self) -> Order {
+  claim result.nodes.size == @nodes.size
+  claim every node in 0..@nodes.size { result.ranks[node] == @nodes.size - 1 - @ranks[node] }
+
+  Order { nodes: @nodes.reversed(), ranks: @ranks.map(rank => @nodes.size - 1 - rank) }
 }
 
 // The waiting nodes whose ranks are in `start..end`. If the visit of rank `split_by` has taken

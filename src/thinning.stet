@@ -4,204 +4,92 @@
 // clique then splits in two. If a half lies within another clique, it isn't kept, so its edges are
 // in one clique fewer, and some may now be wasted too.
 
-part lemmas/thinning, lemmas/first_cliques, lemmas/given_cliques, lemmas/splits
+part lemmas/thinning, lemmas/first_cliques, lemmas/splits
 
 import ./covers { Cover }
-import ./elimination { Elimination }
-import ./graphs { Graph, is_rising, is_subset, sort_uniquely, without_nodes }
+import ./graphs { Graph, is_rising, is_subset, without_nodes }
+import ./lex_bfs { Order }
 import ./tallies { Tally }
 
 // Cliques that overlap most tend to be close in a node's list. We look this far on each side.
 const nearby_count = 8
 
-// Returns the graph with as much of a finished elimination's fill as it needs to be chordal.
-pub fn thinned(graph: Graph, elimination: Elimination) -> Graph {
-  proved require elimination.extends(graph), elimination.done == graph.node_count()
-  claim result.completes(graph)
-  claim every a: Int, b: Int {
-    if result.joins(a, b) { elimination.joins(a, b) }
-  }
-
-  claim never panics
-  claim terminates
-
-  first = maximal_cliques(elimination)
-  suspects = graph.nodes()
-  prove every node in 0..graph.node_count() { suspects[node] == node and suspects.has(node) }
-  cover = thin(graph, first, suspects, none)
-  completed = graph_of(cover)
-  proof is_a_completion(graph, cover, completed)
-  completed
-}
-
-// Returns the edges to take out of a chordal graph with these maximal cliques, so that it has only
-// as much fill as the smaller graph needs. Each edge that could go now has to have an end among the
-// suspects, and the search only spreads from there as far as the waste does. Of the suspects, the
-// one with the lowest turn is checked first.
+// Returns the edges to take out of a chordal graph, so that it has only as much fill as the smaller
+// graph needs. If there are `turns`, the suspect with the lowest is checked first.
 pub fn waste(
   graph: Graph,
   chordal: Graph,
-  cliques: [List<Int>],
-  suspects: [Int],
-  take turns: List<Int>,
+  order: Order,
+  take turns: List<Int>?,
 ) -> List<(Int, Int)> {
-  proved require chordal.is_chordal(), chordal.extends(graph), chordal.has_maximal_cliques(cliques)
-  proved require turns.size == graph.node_count(), every node in suspects { graph.has_node(node) }
-  claim chordal.can_shed(graph, result, chordal.needs_fill_away_from(graph, suspects))
-  claim never panics
-  claim terminates
-
-  var cover = Cover(graph.node_count())
-  for done, clique in cliques {
-    invariant cover.ids_at.size == graph.node_count() and cover.cliques == cliques[..done]
-
-    cover.add(clique)
-  }
-
-  spec first = cover
-  proof cliques_make_a_chordal_cover(chordal, first)
-  proof needed_edges_are_not_wasted(graph, chordal, first)
-  cover = thin(graph, cover, suspects, turns)
-  lost = lost_edges(chordal, cover, cut_nodes(cliques, cover))
-  proof sheds_lost_edges(graph, chordal, first, cover, lost)
-  lost
-}
-
-fn thin(graph: Graph, take cover: Cover, suspects: [Int], take turns: List<Int>?) -> Cover {
-  proved require is_chordal_cover(cover), covers_graph(cover, graph)
-  proved require every node in suspects { graph.has_node(node) }
+  proved require order.is_perfect(chordal), chordal.extends(graph)
   proved require if turns is some(all) { all.size == graph.node_count() }
-  claim is_chordal_cover(result) and covers_graph(result, graph) and thins(result, cover)
-  claim if only_wastes_at(graph, cover, suspects) { has_no_waste(graph, result) }
+  claim chordal.can_shed(graph, result)
   claim never panics
   claim terminates
 
-  spec first = cover
   var state = Thinning {
-    cover,
+    cover: maximal_cliques(chordal, order),
+    lost: [],
     tally: Tally(graph.node_count()),
     suspects: Suspects(graph.node_count(), turns),
   }
 
+  suspects = graph.nodes()
+  prove every node in 0..graph.node_count() { suspects[node] == node and suspects.has(node) }
   state.suspects.add_all(state.cover, suspects)
   while state.suspects.by_cost.size > 0 {
-    invariant state.is_sound(graph) and thins(state.cover, first)
-    invariant if only_wastes_at(graph, first, suspects) { state.suspects_all_waste(graph) }
+    invariant state.is_sound(graph) and state.comes_from(chordal)
     decreases (weight(state.cover), state.suspects.by_cost.size)
 
     state.check_a_suspect(graph)
   }
 
-  state.cover
+  proof sheds_lost_edges(graph, chordal, state)
+  state.lost
 }
 
-// Only a node of a clique that was dropped can have lost an edge.
-fn cut_nodes(cliques: [List<Int>], cover: Cover) -> List<Int> {
-  proved require cliques.size <= cover.cliques.size
-  proved require every clique in cliques, node in clique { 0 <= node < cover.ids_at.size }
-  claim every node in result { 0 <= node < cover.ids_at.size }
-  claim every id, clique in cliques { cover.cliques[id].size > 0 or is_subset(clique, result) }
+fn maximal_cliques(chordal: Graph, order: Order) -> Cover {
+  proved require order.is_perfect(chordal)
+  claim is_chordal_cover(result) and is_graph_of(chordal, result)
   claim never panics
 
-  var nodes = List<Int>()
-  for id, clique in cliques {
-    if cover.cliques[id].is_empty() { nodes.extend(clique) }
-  }
+  var cover = Cover(chordal.node_count())
+  for rank, node in order.nodes {
+    // No earlier clique lies within this one, since each has a node that comes earlier.
+    invariant has_no_nesting(cover) and covers_first_nodes(cover, chordal, order, rank)
 
-  sort_uniquely(edit nodes)
-  nodes
-}
-
-// Returns the edges that the cover lacks, of those whose lower end is one of these nodes.
-fn lost_edges(chordal: Graph, cover: Cover, nodes: [Int]) -> List<(Int, Int)> {
-  proved require chordal.node_count() == cover.ids_at.size
-  proved require every node in nodes { chordal.has_node(node) }
-  claim every a: Int, b: Int {
-    result.has((a, b)) == (nodes.has(a) and is_lost(chordal, cover, a, b))
-  }
-
-  claim never panics
-
-  var lost = List<(Int, Int)>(), tally = Tally(cover.ids_at.size)
-  for at, node in nodes {
-    // It has all that the nodes so far have lost.
-    invariant every a: Int, b: Int {
-      lost.has((a, b)) == (nodes[..at].has(a) and is_lost(chordal, cover, a, b))
-    }
-
-    tally.count(cover, node)
-    spec before = lost
-    for done, other in chordal.neighbors(node) {
-      invariant every a: Int, b: Int {
-        lost.has((a, b))
-          == (before.has((a, b))
-            or (a == node
-              and chordal.neighbors(node)[..done].has(b)
-              and is_lost(chordal, cover, a, b)))
-      }
-
-      if node < other and tally.counts[other] == 0 { lost.push((node, other)) }
-    }
-  }
-
-  lost
-}
-
-fn maximal_cliques(elimination: Elimination) -> Cover {
-  proved require elimination.done == elimination.rows.size
-  claim result.ids_at.size == elimination.rows.size and is_chordal_cover(result)
-  claim has_same_edges(result, elimination)
-  claim never panics
-
-  var cover = Cover(elimination.rows.size)
-  for rank, node in elimination.order.nodes {
-    // No earlier clique lies within this one, since each has a node that went earlier.
-    invariant has_no_nesting(cover) and covers_first_rows(cover, elimination, rank)
-
-    var clique = elimination.rows[node] + [node]
-    sort_uniquely(edit clique)
-
+    clique = own_clique(chordal, order, node)
     spec before = cover
     if cover.holder(clique) is none { cover.add(clique) }
-    proof covers_next_row(before, cover, elimination, rank, clique)
+    proof covers_next_node(before, cover, chordal, order, rank, clique)
   }
 
-  proof rows_make_a_chordal_cover(cover, elimination)
+  proof own_cliques_make_a_chordal_cover(cover, chordal, order)
   cover
 }
 
-fn graph_of(cover: Cover) -> Graph {
-  claim is_graph_of(result, cover)
-  claim never panics
-
-  var edges = List<(Int, Int)>(), tally = Tally(cover.ids_at.size)
-  for node in 0..cover.ids_at.size {
-    invariant every a: Int, b: Int {
-      edges.has((a, b)) == (a < node and a < b and cover.links(a, b))
-    }
-
-    tally.count(cover, node)
-    spec before = edges
-    for done, other in tally.nodes {
-      invariant every a: Int, b: Int {
-        edges.has((a, b))
-          == (before.has((a, b)) or (a == node and a < b and tally.nodes[..done].has(b)))
-      }
-
-      if node < other { edges.push((node, other)) }
-    }
+// A node's own clique has itself and its later neighbors.
+fn own_clique(chordal: Graph, order: Order, node: Int) -> List<Int> {
+  proved require 0 <= node < chordal.node_count() == order.nodes.size
+  claim is_rising(result)
+  claim every other: Int {
+    result.has(other) == is_in_own_clique(chordal, order, node, other)
   }
 
-  prove every (a, b) in edges { a < b and cover.links(a, b) }
-  Graph(cover.ids_at.size, edges) catch _ { panic("each edge joins two nodes") }
+  claim never panics
+
+  var clique = chordal.neighbors(node).filter(other => order.ranks[other] > order.ranks[node])
+  clique.insert(clique.partition_point(other => other < node), node)
+  clique
 }
 
-// The tally is of the suspect that's being checked.
-type Thinning { cover: Cover, tally: Tally, suspects: Suspects }
+// The edges that were taken out are `lost`. The tally is of the suspect that's being checked.
+type Thinning { cover: Cover, lost: List<(Int, Int)>, tally: Tally, suspects: Suspects }
 
 fn Thinning.check_a_suspect(edit self, graph: Graph) {
   proved require @is_sound(graph), @suspects.by_cost.size > 0
-  claim @is_sound(graph) and @follows(old self, graph)
+  claim @is_sound(graph) and @follows(old self)
   claim weight(@cover) < weight(old @cover)
     or (weight(@cover) == weight(old @cover)
       and @suspects.by_cost.size < old @suspects.by_cost.size)
@@ -215,7 +103,7 @@ fn Thinning.check_a_suspect(edit self, graph: Graph) {
   @suspects.add_all(@cover, [node])
   spec start = self
   for done, first in copy @cover.ids_at[node] {
-    invariant @is_checking(graph, node) and @follows(start, graph)
+    invariant @is_checking(graph, node) and @follows(start)
     invariant weight(@cover) < weight(start.cover)
       or (identical(@cover, start.cover)
         and every id in start.cover.ids_at[node][..done] { not has_waste(graph, @cover, node, id) })
@@ -245,7 +133,7 @@ fn Thinning.finds_waste(self, graph: Graph, node: Int) -> Bool {
 // node. That saves counting again for each.
 fn Thinning.follow_waste(edit self, graph: Graph, node: Int, first: Int) {
   proved require @is_checking(graph, node), is_at(@cover, node, first)
-  claim @is_checking(graph, node) and @follows(old self, graph)
+  claim @is_checking(graph, node) and @follows(old self)
   claim makes_progress(graph, @cover, old @cover, node, first)
   claim never panics
   claim terminates
@@ -253,7 +141,7 @@ fn Thinning.follow_waste(edit self, graph: Graph, node: Int, first: Int) {
   var id = first
   loop {
     // The tally is kept right through each split.
-    invariant @is_checking(graph, node) and is_at(@cover, node, id) and @follows(old self, graph)
+    invariant @is_checking(graph, node) and is_at(@cover, node, id) and @follows(old self)
     invariant weight(@cover) < weight(old @cover) or (id == first and identical(@cover, old @cover))
     decreases weight(@cover)
 
@@ -265,7 +153,7 @@ fn Thinning.follow_waste(edit self, graph: Graph, node: Int, first: Int) {
 // another clique, it returns that one.
 fn Thinning.split(edit self, graph: Graph, node: Int, id: Int) -> Int? {
   proved require @is_checking(graph, node), is_at(@cover, node, id)
-  claim @is_checking(graph, node) and @follows(old self, graph)
+  claim @is_checking(graph, node) and @follows(old self)
   claim makes_progress(graph, @cover, old @cover, node, id)
   claim if result is some(next) {
     is_at(@cover, node, next) and weight(@cover) < weight(old @cover)
@@ -295,15 +183,18 @@ fn Thinning.split(edit self, graph: Graph, node: Int, id: Int) -> Int? {
   }
 
   proof cut_keeps_all(graph, cut, before.cover, dropped, halfway, @cover)
+  @lost.append(ends.map(end => (node, end)))
+  prove every a: Int, b: Int {
+    @lost.has((a, b)) == (before.lost.has((a, b)) or (a == node and ends.has(b)))
+  }
+
   if wider is some(outer) {
     proof cut_frees_only_at_its_ends(graph, cut, before.cover, dropped, halfway, @cover, ends)
     @suspects.add_all(@cover, fewest_suspects(@cover, outer, others, ends))
   }
 
   prove every a: Int, b: Int {
-    if before.suspects_all_waste(graph) and wastes(graph, @cover, a, b) {
-      @suspects.has(a) or @suspects.has(b)
-    }
+    if wastes(graph, @cover, a, b) { @suspects.has(a) or @suspects.has(b) }
   } by {
     cut_changes_counts(cut, before.cover, dropped, halfway, @cover, a, b)
   }

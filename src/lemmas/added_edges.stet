@@ -11,31 +11,6 @@ spec fn Structure.lacks_only(self, graph: Graph, a: Int, b: Int) -> Bool {
     and graph.joins(a, b)
 }
 
-// Taking out the waste leaves a chordal graph. It has no more waste, unless the old fill had some.
-spec fn Refill.fits(self, filled: Graph, graph: Graph) -> Bool {
-  @joined.can_shed(graph, @waste, filled.needs_fill_away_from(graph, []))
-}
-
-proof fn only_the_hub_frees_edges(
-  graph: Graph,
-  filled: Graph,
-  joined: Graph,
-  hub: Int,
-  nodes: [Int],
-  suspects: [Int],
-) {
-  require joined.adds_hub(filled, hub, nodes), suspects.has(hub)
-  require every node: Int {
-    if filled.joins(hub, node) { suspects.has(node) }
-  }
-
-  claim if filled.needs_fill_away_from(graph, []) { joined.needs_fill_away_from(graph, suspects) }
-
-  prove every a: Int, b: Int {
-    if filled.needs_edge(a, b) and not suspects.has(a) { joined.needs_edge(a, b) }
-  }
-}
-
 proof fn owning_an_edge_keeps_every_promise(before: Completion, after: Completion, a: Int, b: Int) {
   require a < b, before.structure.graph.joins(a, b), identical(after.structure, before.structure)
   require after.fill == before.fill.filter(edge => edge != (a, b))

@@ -1,27 +1,30 @@
-// Why a finished elimination leaves a chordal graph, whose maximal cliques are among its rows. It's
-// because the first node to go from a clique or a loop has all its neighbors there in its row.
+// Why a graph with a perfect order is chordal, and its maximal cliques are among its nodes' own.
+// It's because the first node of a clique or a loop has all its neighbors there in its own clique.
 
 part of thinning
 
-spec fn has_same_edges(cover: Cover, elimination: Elimination) -> Bool {
-  every a: Int, b: Int { elimination.joins(a, b) == (a != b and cover.links(a, b)) }
+spec fn is_in_own_clique(chordal: Graph, order: Order, node: Int, other: Int) -> Bool {
+  other == node or (chordal.joins(node, other) and order.rank(node) < order.rank(other))
 }
 
-spec fn holds_row(cover: Cover, elimination: Elimination, node: Int) -> Bool {
-  0 <= node < elimination.rows.size and any clique in cover.cliques {
-    clique.has(node) and is_subset(elimination.rows[node], clique)
+spec fn holds_own_clique(cover: Cover, chordal: Graph, order: Order, node: Int) -> Bool {
+  any clique in cover.cliques {
+    every other: Int {
+      if is_in_own_clique(chordal, order, node, other) { clique.has(other) }
+    }
   }
 }
 
-spec fn covers_first_rows(cover: Cover, elimination: Elimination, count: Int) -> Bool {
-  (every node in 0..elimination.rows.size {
-    if elimination.order.rank(node) < count { holds_row(cover, elimination, node) }
-  })
+spec fn covers_first_nodes(cover: Cover, chordal: Graph, order: Order, count: Int) -> Bool {
+  cover.ids_at.size == chordal.node_count()
+    and (every node in 0..chordal.node_count() {
+      if order.rank(node) < count { holds_own_clique(cover, chordal, order, node) }
+    })
     and (every clique in cover.cliques {
-      any node in clique { elimination.order.rank(node) < count }
+      any node in clique { order.rank(node) < count }
     })
     and every a: Int, b: Int {
-      if a != b and cover.links(a, b) { elimination.joins(a, b) }
+      if a != b and cover.links(a, b) { chordal.joins(a, b) }
     }
 }
 
@@ -46,94 +49,93 @@ proof fn taking_in(cover: Cover, before: Cover, clique: [Int]) {
   }
 }
 
-proof fn covers_next_row(
+proof fn covers_next_node(
   before: Cover,
   cover: Cover,
-  elimination: Elimination,
+  chordal: Graph,
+  order: Order,
   rank: Int,
   clique: [Int],
 ) {
-  require 0 <= rank < elimination.done == elimination.rows.size
+  require order.is_perfect(chordal), 0 <= rank < order.nodes.size
 
-  spec node = elimination.order.nodes[rank]
+  spec node = order.nodes[rank]
 
   require every other: Int {
-    clique.has(other) == (other == node or elimination.rows[node].has(other))
+    clique.has(other) == is_in_own_clique(chordal, order, node, other)
   }
 
-  require has_no_nesting(before), covers_first_rows(before, elimination, rank)
+  require has_no_nesting(before), covers_first_nodes(before, chordal, order, rank)
   require takes_in(cover, before, clique)
 
-  claim has_no_nesting(cover) and covers_first_rows(cover, elimination, rank + 1)
+  claim has_no_nesting(cover) and covers_first_nodes(cover, chordal, order, rank + 1)
 
-  prove elimination.has_gone(node)
   prove every inner in before.cliques { not is_subset(inner, clique) }
   taking_in(cover, before, clique)
-  prove holds_row(cover, elimination, node)
+  prove holds_own_clique(cover, chordal, order, node)
 }
 
-proof fn rows_make_a_chordal_cover(cover: Cover, elimination: Elimination) {
-  require cover.ids_at.size == elimination.done == elimination.rows.size
-  require has_no_nesting(cover), covers_first_rows(cover, elimination, elimination.done)
-  claim is_chordal_cover(cover) and has_same_edges(cover, elimination)
+proof fn own_cliques_make_a_chordal_cover(cover: Cover, chordal: Graph, order: Order) {
+  require order.is_perfect(chordal), has_no_nesting(cover)
+  require covers_first_nodes(cover, chordal, order, chordal.node_count())
+  claim is_chordal_cover(cover) and is_graph_of(chordal, cover)
+
+  prove every a: Int, b: Int {
+    if chordal.joins(a, b) { cover.links(a, b) }
+  } by {
+    prove holds_own_clique(cover, chordal, order, a) and holds_own_clique(cover, chordal, order, b)
+    prove is_in_own_clique(chordal, order, a, b) or is_in_own_clique(chordal, order, b, a)
+  }
 
   prove every nodes: Nodes {
     if is_clique(cover, nodes.items) { cover.holds(nodes.items) }
   } by {
-    a_row_holds(cover, elimination, nodes.items)
+    an_own_clique_holds(cover, chordal, order, nodes.items)
   }
 
   prove every nodes: Nodes { not is_hole(cover, nodes.items) } by {
-    rows_leave_no_hole(cover, elimination, nodes.items)
+    order_leaves_no_hole(cover, chordal, order, nodes.items)
   }
 }
 
-proof fn a_row_holds(cover: Cover, elimination: Elimination, nodes: [Int]) {
-  require cover.ids_at.size == elimination.done == elimination.rows.size
-  require covers_first_rows(cover, elimination, elimination.done), is_clique(cover, nodes)
+proof fn an_own_clique_holds(cover: Cover, chordal: Graph, order: Order, nodes: [Int]) {
+  require order.nodes.size == chordal.node_count(), is_clique(cover, nodes)
+  require covers_first_nodes(cover, chordal, order, chordal.node_count())
   claim cover.holds(nodes)
 
-  first = nodes[first_to_go(elimination, nodes)]
-  prove every node in nodes { 0 <= node < elimination.rows.size } by {
-    prove cover.links(node, node)
+  first = nodes[first_place(order, nodes)]
+  prove every node in nodes { chordal.has_node(node) } by { prove cover.links(node, node) }
+  prove every node in nodes { is_in_own_clique(chordal, order, first, node) } by {
+    prove cover.links(first, node) and (node == first or chordal.joins(first, node))
   }
 
-  prove every node in nodes { node == first or elimination.rows[first].has(node) } by {
-    prove cover.links(first, node) and (node == first or elimination.joins(first, node))
-  }
+  prove holds_own_clique(cover, chordal, order, first)
 }
 
-proof fn rows_leave_no_hole(cover: Cover, elimination: Elimination, nodes: [Int]) {
-  require elimination.done == elimination.rows.size, has_same_edges(cover, elimination)
+proof fn order_leaves_no_hole(cover: Cover, chordal: Graph, order: Order, nodes: [Int]) {
+  require order.is_perfect(chordal), is_graph_of(chordal, cover)
   claim not is_hole(cover, nodes)
 
   if is_hole(cover, nodes) {
-    at = first_to_go(elimination, nodes)
+    at = first_place(order, nodes)
     before = nodes[if at == 0 { nodes.size - 1 } else { at - 1 }]
     after = nodes[if at == nodes.size - 1 { 0 } else { at + 1 }]
-    prove elimination.joins(nodes[at], before) and elimination.joins(nodes[at], after)
-    prove elimination.has_gone(nodes[at])
+    prove chordal.joins(nodes[at], before) and chordal.joins(nodes[at], after)
 
     // This is an edge across the loop.
-    prove before != after and elimination.joins(before, after)
+    prove before != after and chordal.joins(before, after)
   }
 }
 
-spec fn first_to_go(elimination: Elimination, nodes: [Int]) -> Int {
+spec fn first_place(order: Order, nodes: [Int]) -> Int {
   opaque
 
   require nodes.size > 0
   claim 0 <= result < nodes.size
-  claim every node in nodes {
-    elimination.order.rank(nodes[result]) <= elimination.order.rank(node)
-  }
+  claim every node in nodes { order.rank(nodes[result]) <= order.rank(node) }
 
   last = nodes.size - 1
   if last == 0 { return 0 }
-  best = first_to_go(elimination, nodes[..last])
-  if elimination.order.rank(nodes[last]) < elimination.order.rank(nodes[best]) {
-    last
-  } else {
-    best
-  }
+  best = first_place(order, nodes[..last])
+  if order.rank(nodes[last]) < order.rank(nodes[best]) { last } else { best }
 }

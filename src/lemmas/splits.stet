@@ -48,7 +48,7 @@ proof fn cut_keeps_all(
   require is_chordal_cover(before), covers_graph(before, graph)
   require after.ids_at.size == before.ids_at.size
   claim is_chordal_cover(after) and covers_graph(after, graph)
-  claim thins(after, before) and weight(after) < weight(before)
+  claim cut.leaves(before, after) and thins(after, before) and weight(after) < weight(before)
 
   prove has_no_nesting(before) and has_every_clique(before) and has_no_hole(before)
 

@@ -8,18 +8,26 @@ spec fn Thinning.is_sound(self, graph: Graph) -> Bool {
   graph.node_count() == @cover.ids_at.size == @tally.counts.size == @suspects.is_waiting.size
     and is_chordal_cover(@cover)
     and covers_graph(@cover, graph)
+    and (every a: Int, b: Int {
+      if @lost.has((a, b)) { a != b and not @cover.links(a, b) }
+    })
+    and every a: Int, b: Int {
+      if wastes(graph, @cover, a, b) { @suspects.has(a) or @suspects.has(b) }
+    }
 }
 
-spec fn Thinning.suspects_all_waste(self, graph: Graph) -> Bool {
-  every a: Int, b: Int {
-    if wastes(graph, @cover, a, b) { @suspects.has(a) or @suspects.has(b) }
-  }
+// It has this edge, or has lost it.
+spec fn Thinning.once_had(self, a: Int, b: Int) -> Bool {
+  a != b and (@cover.links(a, b) or @lost.has((a, b)) or @lost.has((b, a)))
 }
 
-// It's thinner than it was, and hasn't lost track of any waste.
-spec fn Thinning.follows(self, before: Thinning, graph: Graph) -> Bool {
-  thins(@cover, before.cover)
-    and (@suspects_all_waste(graph) or not before.suspects_all_waste(graph))
+spec fn Thinning.comes_from(self, chordal: Graph) -> Bool {
+  every a: Int, b: Int { @once_had(a, b) == chordal.joins(a, b) }
+}
+
+// It's thinner than it was, and hasn't lost track of any edge.
+spec fn Thinning.follows(self, before: Thinning) -> Bool {
+  thins(@cover, before.cover) and every a: Int, b: Int { @once_had(a, b) == before.once_had(a, b) }
 }
 
 spec fn Thinning.is_checking(self, graph: Graph, node: Int) -> Bool {
@@ -95,12 +103,6 @@ spec fn wastes(graph: Graph, cover: Cover, a: Int, b: Int) -> Bool {
   a != b and cover.shared(a, b) == 1 and not graph.joins(a, b)
 }
 
-spec fn only_wastes_at(graph: Graph, cover: Cover, nodes: [Int]) -> Bool {
-  every a: Int, b: Int {
-    if wastes(graph, cover, a, b) { nodes.has(a) or nodes.has(b) }
-  }
-}
-
 spec fn is_shared_away_from(cover: Cover, nodes: [Int], suspects: [Int]) -> Bool {
   every a in nodes, b in nodes { suspects.has(a) or suspects.has(b) or cover.shared(a, b) > 1 }
 }
@@ -118,19 +120,11 @@ spec fn has_waste(graph: Graph, cover: Cover, node: Int, id: Int) -> Bool {
     and any other in cover.cliques[id] { wastes(graph, cover, node, other) }
 }
 
-spec fn lies_within(cover: Cover, larger: Cover) -> Bool {
-  every a: Int, b: Int {
-    if cover.links(a, b) { larger.links(a, b) }
-  }
-}
-
-// It has no new edge, and each of the old cliques is as it was or has been dropped.
+// Each of the old cliques is as it was or has been dropped.
 spec fn thins(cover: Cover, before: Cover) -> Bool {
-  lies_within(cover, before)
-    and cover.cliques.size >= before.cliques.size
-    and every id, clique in before.cliques {
-      cover.cliques[id].size == 0 or cover.cliques[id] == clique
-    }
+  cover.cliques.size >= before.cliques.size and every id, clique in before.cliques {
+    cover.cliques[id].size == 0 or cover.cliques[id] == clique
+  }
 }
 
 spec fn makes_progress(graph: Graph, cover: Cover, before: Cover, node: Int, id: Int) -> Bool {
@@ -164,6 +158,19 @@ proof fn outweighs_two(small: Int, large: Int) {
 proof fn waste_is_in_a_clique(graph: Graph, cover: Cover, node: Int, other: Int) {
   require 0 <= node < cover.ids_at.size, wastes(graph, cover, node, other)
   claim any id in cover.ids_at[node] { has_waste(graph, cover, node, id) }
+}
+
+proof fn sheds_lost_edges(graph: Graph, chordal: Graph, state: Thinning) {
+  require state.is_sound(graph), state.comes_from(chordal), has_no_waste(graph, state.cover)
+  require chordal.node_count() == graph.node_count()
+  claim chordal.can_shed(graph, state.lost)
+
+  prove every (a, b) in state.lost { chordal.joins(a, b) } by { prove state.lost.has((a, b)) }
+  prove every thinner: Graph {
+    if thinner.drops_edges(chordal, state.lost) { thinner.completes(graph) }
+  } by {
+    is_a_completion(graph, state.cover, thinner)
+  }
 }
 
 proof fn is_a_completion(graph: Graph, cover: Cover, completed: Graph) {
