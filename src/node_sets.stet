@@ -21,6 +21,28 @@ pub fn NodeSet.add(edit self, node: Int) {
   @nodes.push(node)
 }
 
+pub fn NodeSet.add_all(edit self, nodes: [Int]) {
+  proved require every node in nodes { 0 <= node < @is_member.size }
+  claim @is_member.size == old @is_member.size
+  claim every other: Int {
+    @nodes.has(other) == (nodes.has(other) or (old @nodes).has(other))
+  }
+
+  for node in nodes { @add(node) }
+}
+
+// Returns where the run of members that starts at `from` ends.
+pub fn NodeSet.skip_members(self, nodes: [Int], from: Int) -> Int {
+  proved require 0 <= from <= nodes.size, every node in nodes { 0 <= node < @is_member.size }
+  claim from <= result <= nodes.size and every at in from..result { @nodes.has(nodes[at]) }
+
+  for at in from..nodes.size {
+    if not @is_member[nodes[at]] { return at }
+  }
+
+  nodes.size
+}
+
 pub fn NodeSet.clear(edit self) {
   claim @is_member.size == old @is_member.size and @nodes.size == 0
 

@@ -9,6 +9,7 @@ part lemmas/thinning, lemmas/first_cliques, lemmas/splits
 import ./covers { Cover }
 import ./graphs { Graph, is_rising, is_subset, without_nodes }
 import ./lex_bfs { Order }
+import ./screening { Screen, is_needed }
 import ./tallies { Tally }
 
 // Cliques that overlap most tend to be close in a node's list. We look this far on each side.
@@ -28,15 +29,14 @@ pub fn waste(
   claim never panics
   claim terminates
 
+  (cover, suspects) = cliques_and_suspects(graph, chordal, order)
   var state = Thinning {
-    cover: maximal_cliques(chordal, order),
+    cover,
     lost: [],
     tally: Tally(graph.node_count()),
     suspects: Suspects(graph.node_count(), turns),
   }
 
-  suspects = graph.nodes()
-  prove every node in 0..graph.node_count() { suspects[node] == node and suspects.has(node) }
   state.suspects.add_all(state.cover, suspects)
   while state.suspects.by_cost.size > 0 {
     invariant state.is_sound(graph) and state.comes_from(chordal)
@@ -49,24 +49,42 @@ pub fn waste(
   state.lost
 }
 
-fn maximal_cliques(chordal: Graph, order: Order) -> Cover {
-  proved require order.is_perfect(chordal)
-  claim is_chordal_cover(result) and is_graph_of(chordal, result)
-  claim never panics
+// Returns the maximal cliques, and the earlier end of each edge that's wasted so far.
+fn cliques_and_suspects(graph: Graph, chordal: Graph, order: Order) -> (Cover, List<Int>) {
+  proved require order.is_perfect(chordal), graph.node_count() == chordal.node_count()
+  claim is_chordal_cover(result.0) and is_graph_of(chordal, result.0)
+  claim every node in result.1 { graph.has_node(node) }
+  claim every a: Int, b: Int {
+    if wastes(graph, result.0, a, b) { result.1.has(a) or result.1.has(b) }
+  }
 
-  var cover = Cover(chordal.node_count())
+  claim never panics
+  claim terminates
+
+  var cover = Cover(graph.node_count()), screen = Screen(graph.node_count()), suspects = List<Int>()
   for rank, node in order.nodes {
     // No earlier clique lies within this one, since each has a node that comes earlier.
     invariant has_no_nesting(cover) and covers_first_nodes(cover, chordal, order, rank)
+    invariant screen.homes.size == graph.node_count()
+      and every other in suspects { graph.has_node(other) }
+    invariant every a: Int, b: Int {
+      if order.rank(a) < min(rank, order.rank(b)) and chordal.joins(a, b) {
+        suspects.has(a) or is_needed(graph, cover, a, b)
+      }
+    }
 
     clique = own_clique(chordal, order, node)
     spec before = cover
-    if cover.holder(clique) is none { cover.add(clique) }
+    home = cover.holder(clique) else cover.cliques.size
+    if home == cover.cliques.size { cover.add(clique) }
     proof covers_next_node(before, cover, chordal, order, rank, clique)
+    prove every a: Int, b: Int { cover.shared(a, b) >= before.shared(a, b) }
+    if not screen.clears(graph, order, cover, node, clique, home) { suspects.push(node) }
   }
 
   proof own_cliques_make_a_chordal_cover(cover, chordal, order)
-  cover
+  prove every a: Int, b: Int { cover.shared(a, b) == cover.shared(b, a) }
+  (cover, suspects)
 }
 
 // A node's own clique has itself and its later neighbors.

@@ -1,0 +1,77 @@
+// Clears most nodes of waste as a chordal graph's cliques are found, in a perfect order. That takes
+// far less than counting what each node shares with the others, since it looks at few cliques.
+//
+// The cliques form a tree. A node's own clique, of itself and its later neighbors, lies within one
+// that we call its home. If any other has an edge of those, then so does one just below the home.
+
+import ./covers { Cover }
+import ./graphs { Graph, is_subset }
+import ./lex_bfs { Order }
+import ./node_sets { NodeSet }
+
+// A clique's exit is the first of its nodes that isn't yet known to be at home there. So the exit's
+// home is the clique above. These only say where to look, and no claim depends on them.
+pub type Screen { pub readonly homes: List<Int?>, exits: List<Int>, seen: NodeSet }
+  claim @homes.size == @seen.is_member.size and every node in @exits { 0 <= node < @homes.size }
+
+pub fn Screen.new(node_count: Size) -> Screen {
+  claim result.homes.size == node_count
+
+  Screen { homes: List.filled(node_count, none), exits: [], seen: NodeSet(node_count) }
+}
+
+// Returns whether each edge from the node to the rest of its own clique is the graph's, or is in a
+// second clique. The nodes have to come in order, or it may miss that they are.
+pub fn Screen.clears(
+  edit self,
+  graph: Graph,
+  order: Order,
+  cover: Cover,
+  node: Int,
+  own: [Int],
+  home: Int,
+) -> Bool {
+  proved require @homes.size == graph.node_count() == order.nodes.size == cover.ids_at.size
+  proved require 0 <= home < cover.cliques.size, own.has(node), is_subset(own, cover.cliques[home])
+  claim @homes.size == old @homes.size
+  claim if result {
+    every other in own { is_needed(graph, cover, node, other) }
+  }
+
+  claim never panics
+  claim terminates
+
+  @homes[node] = home
+  @exits.grow_to(cover.cliques.size, node)
+  @exits[home] =
+    own.min_by(other => if other == node { order.nodes.size } else { order.ranks[other] }) else node
+
+  @seen.clear()
+  @seen.add(node)
+  @seen.add_all(graph.neighbors(node))
+  var done = @seen.skip_members(own, 0)
+  for id in reverse cover.ids_at[node] {
+    invariant @homes.size == @seen.is_member.size and 0 <= done <= own.size
+    invariant every other in own[..done] { @seen.nodes.has(other) }
+    invariant every other in own {
+      if @seen.nodes.has(other) { is_needed(graph, cover, node, other) }
+    }
+
+    if done == own.size { break }
+    if id == home or @homes[@exits[id]] != home { continue }
+    prove every other in own {
+      if cover.cliques[id].has(other) { cover.shared(node, other) > 1 }
+    } by {
+      cover.shares_twice(home, id, node, other)
+    }
+
+    @seen.add_all(cover.cliques[id])
+    done = @seen.skip_members(own, done)
+  }
+
+  done == own.size
+}
+
+pub spec fn is_needed(graph: Graph, cover: Cover, a: Int, b: Int) -> Bool {
+  a == b or graph.joins(a, b) or cover.shared(a, b) > 1
+}
