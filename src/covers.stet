@@ -1,7 +1,7 @@
 // Edges that are kept as the cliques that cover them, so that joining every two of k nodes takes k
 // steps and not k squared.
 
-import ./graphs { has_sorted, is_rising, is_subset }
+import ./graphs { find_sorted, is_rising, is_subset }
 
 // A clique's id is its place in `cliques`, and one that's dropped stays there with no nodes.
 // `ids_at[node]` has each clique that the node was ever in.
@@ -59,10 +59,36 @@ pub fn Cover.holder(self, nodes: [Int]) -> Int? {
   claim never panics
 
   rarest = nodes.min_by(node => @ids_at[node].size) else panic("there's a node")
+
+  // Cliques that follow each other tend to lack the same nodes, so each search starts where the
+  // last one stopped.
+  var from = 0
   for at, id in reverse @ids_at[rarest] {
+    invariant 0 <= from < nodes.size
     invariant every tried in @ids_at[rarest][at..] { not is_subset(nodes, @cliques[tried]) }
 
-    if nodes.all(node => has_sorted(@cliques[id], node)) { return id }
+    from = first_lacked(@cliques[id], nodes, from, nodes.size)
+      else first_lacked(@cliques[id], nodes, 0, from)
+      else return id
+  }
+
+  none
+}
+
+// Returns the place of the first of `nodes[from..to]` that the clique lacks.
+fn first_lacked(clique: [Int], nodes: [Int], from: Int, to: Int) -> Int? {
+  proved require is_rising(clique), 0 <= from <= to <= nodes.size
+  claim if result is some(at) { from <= at < to and not clique.has(nodes[at]) }
+  claim if result is none {
+    every at in from..to { clique.has(nodes[at]) }
+  }
+
+  claim never panics
+
+  var guess = 0
+  for at in from..to {
+    found = find_sorted(clique, nodes[at], guess) else return at
+    guess = found + 1
   }
 
   none
