@@ -21,6 +21,7 @@ pub fn eliminate_all(graph: Graph) -> Elimination {
     node = queue.pop(edit elimination, max_degree: Int.max_value())
       else panic("each remaining node is in the queue")
     elimination.eliminate(node)
+    queue.lower_keys(elimination.rows[node])
     queue.requeue(elimination.rows[node])
   }
 
@@ -37,9 +38,10 @@ pub fn eliminate_within(graph: Graph, allowed: OrderFill) -> Elimination {
   claim terminates
 
   var elimination = Elimination(graph), queue = Queue(graph.node_count())
+  var gaps = List<(Int, Int)?>.filled(graph.node_count(), none)
   for turn, due in allowed.order.nodes {
     // The node that's due comes first of those that remain, so the order would join its neighbors.
-    invariant keeps_within(graph, allowed, elimination)
+    invariant keeps_within(graph, allowed, elimination) and are_gaps(graph.node_count(), gaps)
     invariant elimination.extends(graph) and queue.tracks(elimination)
     invariant every node: Int {
       if elimination.is_remaining(node) { allowed.order.rank(node) >= turn }
@@ -52,7 +54,7 @@ pub fn eliminate_within(graph: Graph, allowed: OrderFill) -> Elimination {
     max_degree = elimination.rows[due].size * 7 / 8
     while elimination.remains(due) {
       invariant elimination.extends(graph) and queue.tracks(elimination)
-      invariant keeps_within(graph, allowed, elimination)
+      invariant keeps_within(graph, allowed, elimination) and are_gaps(graph.node_count(), gaps)
       invariant every node: Int {
         if elimination.is_remaining(node) { allowed.order.rank(node) >= turn }
       }
@@ -61,23 +63,25 @@ pub fn eliminate_within(graph: Graph, allowed: OrderFill) -> Elimination {
 
       node = queue.pop(edit elimination, max_degree) else due
 
-      // A node that can't go yet comes back to the queue when one of its neighbors goes.
-      if node == due or allowed.is_clique(elimination.rows[node]) {
-        spec before = elimination
-        elimination.eliminate(node)
-        spec row = elimination.rows[node]
-        prove every a in row, b in row {
-          a == b or order_fill.joins(graph, allowed.order, a, b)
-        } by {
-          if node == due {
-            prove order_fill.closes(graph, allowed.order, node, a, b)
-          } else {
-            prove before.rows[node].has(a) and before.rows[node].has(b)
-          }
-        }
-
-        queue.requeue(elimination.rows[node])
+      // A node that can't go yet may come back to the queue when one of its neighbors goes.
+      if node != due and allowed.find_gap(elimination.rows[node]) is some(gap) {
+        gaps[node] = gap
+        continue
       }
+
+      spec before = elimination
+      elimination.eliminate(node)
+      row = elimination.rows[node]
+      prove every a in row, b in row { a == b or order_fill.joins(graph, allowed.order, a, b) } by {
+        if node == due {
+          prove order_fill.closes(graph, allowed.order, node, a, b)
+        } else {
+          prove before.rows[node].has(a) and before.rows[node].has(b)
+        }
+      }
+
+      queue.lower_keys(row)
+      queue.requeue(worth_trying(allowed, elimination, gaps, row))
     }
   }
 
@@ -88,6 +92,30 @@ pub fn eliminate_within(graph: Graph, allowed: OrderFill) -> Elimination {
   }
 
   elimination
+}
+
+// Returns those of an eliminated node's neighbors that may now be able to go. Trying each again
+// would take time for every pair of them. But a node's last gap, of two neighbors that the order
+// wouldn't join, usually still shows that it can't: both remain, or one has a gap with an end of
+// the row.
+fn worth_trying(
+  allowed: OrderFill,
+  elimination: Elimination,
+  gaps: [(Int, Int)?],
+  row: [Int],
+) -> List<Int> {
+  proved require allowed.order.nodes.size == elimination.rows.size,
+    are_gaps(elimination.rows.size, gaps)
+  proved require every node in row { 0 <= node < gaps.size }
+  claim every node in result { 0 <= node < gaps.size }
+  claim never panics
+
+  first = row.min_by(node => allowed.order.ranks[node]) else return []
+  last = row.max_by(node => allowed.order.ranks[node]) else first
+  row.filter(node => {
+    (a, b) = gaps[node] else return true
+    allowed.find_gap([a, b, first, last].filter(other => elimination.remains(other))) is none
+  })
 }
 
 // Nodes wait under a key that's no more than their degree, which is only worked out once they reach
@@ -160,9 +188,14 @@ fn Queue.pop(edit self, edit elimination: Elimination, max_degree: Int) -> Int? 
 }
 
 // An eliminated node's neighbors have each lost one neighbor, and are now joined to each other.
-fn Queue.requeue(edit self, neighbors: [Int]) {
+// Their entries are out of date until they're requeued.
+fn Queue.lower_keys(edit self, neighbors: [Int]) {
   proved require every node in neighbors { 0 <= node < @keys.size }
-  claim @keeps(old self)
+  claim @keys.size == old @keys.size
+  claim every node in 0..@keys.size {
+    @has(node) or neighbors.has(node) or not (old self).has(node)
+  }
+
   claim every node, is_exact in @is_exact {
     is_exact == ((old @is_exact)[node] and not neighbors.has(node))
   }
@@ -170,7 +203,23 @@ fn Queue.requeue(edit self, neighbors: [Int]) {
   claim never panics
 
   for node in neighbors {
-    @push(node, max(@keys[node], neighbors.size) - 1, is_exact: false)
+    @keys[node] = max(@keys[node], neighbors.size) - 1
+    @is_exact[node] = false
+  }
+}
+
+fn Queue.requeue(edit self, nodes: [Int]) {
+  proved require every node in nodes { 0 <= node < @keys.size }
+  claim @keeps(old self) and every node in nodes { @has(node) }
+  claim every node, is_exact in @is_exact { not is_exact or (old @is_exact)[node] }
+  claim never panics
+
+  for node in nodes { @push(node, @keys[node], is_exact: false) }
+}
+
+spec fn are_gaps(node_count: Int, gaps: [(Int, Int)?]) -> Bool {
+  gaps.size == node_count and every gap in gaps {
+    if gap is some((a, b)) { 0 <= a < node_count and 0 <= b < node_count }
   }
 }
 

@@ -72,29 +72,29 @@ fn elimination_tree(graph: Graph, order: Order) -> List<Int> {
   parents
 }
 
-// Whether the order would leave every two of these nodes joined. It joins the later neighbors of
-// each node, so it's enough that the first of them is joined to the rest.
-pub fn OrderFill.is_clique(self, nodes: [Int]) -> Bool {
+// Returns two of these nodes that the order wouldn't join. It joins the later neighbors of each
+// node, so there are none if the first of them is joined to the rest.
+pub fn OrderFill.find_gap(self, nodes: [Int]) -> (Int, Int)? {
   proved require every node in nodes { 0 <= node < @order.nodes.size }
+  claim if result is some((a, b)) { nodes.has(a) and nodes.has(b) }
   claim every graph: Graph {
-    if result and @describes(graph) { joins_all(graph, @order, nodes) }
+    if result is none and @describes(graph) { joins_all(graph, @order, nodes) }
   }
 
   claim never panics
 
-  first = nodes.min_by(node => @order.ranks[node]) else return true
-  is_clique = nodes.all(node => node == first or @joins_later(first, node))
+  first = try nodes.min_by(node => @order.ranks[node])
+  apart = nodes.find_where(node => node != first and not @joins_later(first, node))
+  if apart is some(at) { return (first, nodes[at]) }
   prove every graph: Graph, a: Int, b: Int {
-    if is_clique and @describes(graph) and nodes.has(a) and nodes.has(b) and a != b {
-      joins(graph, @order, a, b)
-    }
+    if @describes(graph) and nodes.has(a) and nodes.has(b) and a != b { joins(graph, @order, a, b) }
   } by {
     prove a == first or joins(graph, @order, first, a)
     prove b == first or joins(graph, @order, first, b)
     prove keeps_edge(graph, @order, a, b) and closes(graph, @order, first, a, b)
   }
 
-  is_clique
+  none
 }
 
 fn OrderFill.joins_later(self, node: Int, later: Int) -> Bool {

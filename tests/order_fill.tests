@@ -11,9 +11,14 @@ test "the nodes that an order is said to join are those that eliminating joins" 
   filled = graph_of(30, edges_of(graph) + fill_of_order(graph, order.nodes))
 
   allowed = OrderFill(graph, order)
-  for (a, b) in pairs(30) { expect allowed.is_clique([a, b]) == filled.has_edge(a, b) }
+  for (a, b) in pairs(30) {
+    expect (allowed.find_gap([a, b]) is none) == filled.has_edge(a, b)
+  }
+
   for node in 0..30 {
     nodes = filled.neighbors(node).filter(_ => rng.below(2) == 0)
-    expect allowed.is_clique(nodes) == is_clique(filled, nodes)
+    gap = allowed.find_gap(nodes)
+    expect (gap is none) == is_clique(filled, nodes)
+    if gap is some((a, b)) { expect a != b and not filled.has_edge(a, b) }
   }
 }
