@@ -31,9 +31,9 @@ pub fn waste(
 
   (cover, suspects) = cliques_and_suspects(graph, chordal, order)
   var state = Thinning {
+    tally: Tally(cover),
     cover,
     lost: [],
-    tally: Tally(graph.node_count()),
     suspects: Suspects(graph.node_count(), turns),
   }
 
@@ -42,7 +42,7 @@ pub fn waste(
     invariant state.is_sound(graph) and state.comes_from(chordal)
     decreases (weight(state.cover), state.suspects.by_cost.size)
 
-    state.check_a_suspect(graph)
+    state.check_a_suspect(graph, chordal)
   }
 
   proof sheds_lost_edges(graph, chordal, state)
@@ -102,11 +102,12 @@ fn own_clique(chordal: Graph, order: Order, node: Int) -> List<Int> {
   clique
 }
 
-// The edges that were taken out are `lost`. The tally is of the suspect that's being checked.
+// The edges that were taken out are `lost`. The tally is of the latest suspect to be checked.
 type Thinning { cover: Cover, lost: List<(Int, Int)>, tally: Tally, suspects: Suspects }
 
-fn Thinning.check_a_suspect(edit self, graph: Graph) {
-  proved require @is_sound(graph), @suspects.by_cost.size > 0
+fn Thinning.check_a_suspect(edit self, graph: Graph, chordal: Graph) {
+  proved require @is_sound(graph), @comes_from(chordal), chordal.node_count() == graph.node_count()
+  proved require @suspects.by_cost.size > 0
   claim @is_sound(graph) and @follows(old self)
   claim weight(@cover) < weight(old @cover)
     or (weight(@cover) == weight(old @cover)
@@ -115,8 +116,8 @@ fn Thinning.check_a_suspect(edit self, graph: Graph) {
   claim terminates
 
   node = @suspects.pop()
-  @tally.count(@cover, node)
-  if not @finds_waste(graph, node) { return }
+  @tally.move_to(@cover, node)
+  if not @finds_waste(graph, node, chordal.neighbors(node)) { return }
 
   @suspects.add_all(@cover, [node])
   spec start = self
@@ -130,8 +131,13 @@ fn Thinning.check_a_suspect(edit self, graph: Graph) {
   }
 }
 
-fn Thinning.finds_waste(self, graph: Graph, node: Int) -> Bool {
-  proved require @tally.describes(@cover, node), 0 <= node < @cover.ids_at.size
+fn Thinning.finds_waste(self, graph: Graph, node: Int, others: [Int]) -> Bool {
+  proved require @tally.describes(@cover, node),
+    every other in others { 0 <= other < @cover.ids_at.size }
+  proved require every other: Int {
+    other == node or others.has(other) or not @cover.links(node, other)
+  }
+
   claim if result {
     any id in @cover.ids_at[node] { has_waste(graph, @cover, node, id) }
   }
@@ -142,7 +148,7 @@ fn Thinning.finds_waste(self, graph: Graph, node: Int) -> Bool {
 
   claim never panics
 
-  wasted = @tally.nodes.first_where(other => @is_wasted(graph, node, other)) else return false
+  wasted = others.first_where(other => @is_wasted(graph, node, other)) else return false
   proof waste_is_in_a_clique(graph, @cover, node, wasted)
   true
 }
@@ -188,7 +194,7 @@ fn Thinning.split(edit self, graph: Graph, node: Int, id: Int) -> Int? {
   spec cut = Cut { id, node, kept, others }
   prove cut.fits(graph, @cover)
 
-  @tally.forget(clique)
+  @tally.add(clique, -1)
   @cover.drop(id)
   spec dropped = @cover
   wider = @cover.holder(others)
@@ -196,7 +202,7 @@ fn Thinning.split(edit self, graph: Graph, node: Int, id: Int) -> Int? {
   spec halfway = @cover
   holder = @cover.holder(kept)
   if holder is none {
-    @tally.note(kept)
+    @tally.add(kept, 1)
     @cover.add(kept)
   }
 

@@ -6,6 +6,7 @@ spec fn Suspects.has(self, node: Int) -> Bool { 0 <= node < @is_waiting.size and
 
 spec fn Thinning.is_sound(self, graph: Graph) -> Bool {
   graph.node_count() == @cover.ids_at.size == @tally.counts.size == @suspects.is_waiting.size
+    and @tally.matches(@cover)
     and is_chordal_cover(@cover)
     and covers_graph(@cover, graph)
     and (every a: Int, b: Int {
