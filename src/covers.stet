@@ -4,8 +4,13 @@
 import ./graphs { find_sorted, is_rising, is_subset }
 
 // A clique's id is its place in `cliques`, and one that's dropped stays there with no nodes.
-// `ids_at[node]` has each clique that the node was ever in.
-pub type Cover { pub readonly cliques: List<List<Int>>, pub readonly ids_at: List<List<Int>> }
+// `ids_at[node]` has each clique that the node is in, and those dropped since the last tidying. The
+// next one is due once cliques with as many nodes as the `slack` have been dropped.
+pub type Cover {
+  pub readonly cliques: List<List<Int>>,
+  pub readonly ids_at: List<List<Int>>,
+  slack: i128 = 0,
+}
   claim every clique in @cliques { is_rising(clique) }
   claim every ids in @ids_at { is_rising(ids) }
   claim every id, clique in @cliques {
@@ -48,7 +53,29 @@ pub fn Cover.drop(edit self, id: Int) {
   proved require 0 <= id < @cliques.size
   claim @ids_at == old @ids_at and @cliques == (old @cliques).with_item_at(id, [])
 
+  if @slack > 0 { @slack -= @cliques[id].size }
   @cliques[id] = []
+}
+
+// Clears the dropped cliques out of the nodes' lists, if they could be half of what's there.
+pub fn Cover.tidy(edit self) {
+  claim @cliques == old @cliques and @ids_at.size == old @ids_at.size
+  claim never panics
+
+  if @slack > 0 { return }
+  for node in 0..@ids_at.size {
+    invariant @ids_at.size == old @ids_at.size
+    invariant every other, ids in @ids_at {
+      is_rising(ids) and every id: Int {
+        ids.has(id) == ((old @ids_at)[other].has(id) and (other >= node or @cliques[id].size > 0))
+      }
+    }
+
+    prove every id in @ids_at[node] { 0 <= id < @cliques.size } by { prove @ids_at[node].has(id) }
+    @ids_at[node].retain(id => not @cliques[id].is_empty())
+  }
+
+  @slack = @ids_at.sum(ids => i128(ids.size + 1))
 }
 
 // Returns a clique that has all of these nodes.

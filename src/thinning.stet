@@ -43,6 +43,7 @@ pub fn waste(
     decreases (weight(state.cover), state.suspects.by_cost.size)
 
     state.check_a_suspect(graph, chordal)
+    state.cover.tidy()
   }
 
   proof sheds_lost_edges(graph, chordal, state)
