@@ -118,40 +118,48 @@ fn Thinning.check_a_suspect(edit self, graph: Graph, chordal: Graph) {
 
   node = @suspects.pop()
   @tally.move_to(@cover, node)
-  if not @finds_waste(graph, node, chordal.neighbors(node)) { return }
+  neighbors = chordal.neighbors(node)
+  first = @first_wasted(graph, node, neighbors) else return
 
   @suspects.add_all(@cover, [node])
   spec start = self
-  for done, first in copy @cover.ids_at[node] {
+  for done, other in neighbors[first..] {
     invariant @is_checking(graph, node) and @follows(start)
-    invariant weight(@cover) < weight(start.cover)
-      or (identical(@cover, start.cover)
-        and every id in start.cover.ids_at[node][..done] { not has_waste(graph, @cover, node, id) })
+    invariant weight(@cover) < weight(start.cover) or (done == 0 and identical(@cover, start.cover))
 
-    @follow_waste(graph, node, first)
+    if @is_wasted(graph, node, other) { @follow_waste(graph, node, clique_of(@cover, node, other)) }
   }
 }
 
-fn Thinning.finds_waste(self, graph: Graph, node: Int, others: [Int]) -> Bool {
+fn Thinning.first_wasted(self, graph: Graph, node: Int, others: [Int]) -> Int? {
   proved require @tally.describes(@cover, node),
     every other in others { 0 <= other < @cover.ids_at.size }
   proved require every other: Int {
     other == node or others.has(other) or not @cover.links(node, other)
   }
 
-  claim if result {
-    any id in @cover.ids_at[node] { has_waste(graph, @cover, node, id) }
+  claim if result is some(at) {
+    0 <= at < others.size and wastes(graph, @cover, node, others[at])
   }
 
   claim every other: Int {
-    result or not (wastes(graph, @cover, node, other) or wastes(graph, @cover, other, node))
+    result is not none
+      or not (wastes(graph, @cover, node, other) or wastes(graph, @cover, other, node))
   }
 
   claim never panics
 
-  wasted = others.first_where(other => @is_wasted(graph, node, other)) else return false
-  proof waste_is_in_a_clique(graph, @cover, node, wasted)
-  true
+  others.find_where(other => @is_wasted(graph, node, other))
+}
+
+fn clique_of(cover: Cover, a: Int, b: Int) -> Int {
+  proved require cover.links(a, b)
+  claim 0 <= result < cover.cliques.size
+    and cover.cliques[result].has(a)
+    and cover.cliques[result].has(b)
+  claim never panics
+
+  cover.holder([a, b]) else panic("an edge is in a clique")
 }
 
 // Splits one of the node's cliques, and then each other that this leaves with a wasted edge at the

@@ -156,11 +156,6 @@ proof fn outweighs_two(small: Int, large: Int) {
   if small < large - 1 { outweighs_two(small, large - 1) }
 }
 
-proof fn waste_is_in_a_clique(graph: Graph, cover: Cover, node: Int, other: Int) {
-  require 0 <= node < cover.ids_at.size, wastes(graph, cover, node, other)
-  claim any id in cover.ids_at[node] { has_waste(graph, cover, node, id) }
-}
-
 proof fn sheds_lost_edges(graph: Graph, chordal: Graph, state: Thinning) {
   require state.is_sound(graph), state.comes_from(chordal), has_no_waste(graph, state.cover)
   require chordal.node_count() == graph.node_count()
