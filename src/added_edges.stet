@@ -91,18 +91,18 @@ fn Structure.best_refill(self, graph: Graph, a: Int, b: Int) -> Refill {
       if larger.adds_hub(@graph, a, [b]) { larger.adds_edge(@graph, a, b) }
     }
 
-    return @refill(graph, a, b, [b])
+    return @refill(graph, a, [b])
   }
 
   between = @nodes_between(a, b)
-  at_a = @refill(graph, a, b, between)
-  at_b = @refill(graph, b, a, between)
+  at_a = @refill(graph, a, between)
+  at_b = @refill(graph, b, between)
   if at_b.cost < at_a.cost { at_b } else { at_a }
 }
 
 // Joins the hub to these nodes, and finds what's then waste in a completion of `graph`.
-fn Structure.refill(self, graph: Graph, hub: Int, far: Int, nodes: [Int]) -> Refill {
-  proved require @lacks_only(graph, hub, far), nodes.has(far), @graph.can_join(hub, nodes)
+fn Structure.refill(self, graph: Graph, hub: Int, nodes: [Int]) -> Refill {
+  proved require any far in nodes { @lacks_only(graph, hub, far) }, @graph.can_join(hub, nodes)
   proved require every node in nodes { @graph.has_node(node) }
   claim result.joined.can_shed(graph, result.waste) and result.joined.adds_hub(@graph, hub, nodes)
   claim never panics
@@ -111,23 +111,10 @@ fn Structure.refill(self, graph: Graph, hub: Int, far: Int, nodes: [Int]) -> Ref
   :chordal(joined) =
     recognize(graphs.with_hub(@graph, hub, nodes)) else panic("the hub's edges cross every hole")
 
-  waste = thinning.waste(graph, joined.graph, joined.order.reversed(), sweep(@graph, hub, far))
+  waste = thinning.waste(graph, joined.graph, joined.order.reversed())
   lost = waste.count(((a, b)) => @graph.has_edge(a, b))
   added = nodes.count(node => node != hub and not @graph.has_edge(hub, node))
   Refill { cost: (lost, added - (waste.size - lost)), joined: joined.graph, waste }
-}
-
-// Waste spreads from the hub toward the edge's far end. If the nodes take their turns that way, and
-// the hub goes last, each sheds its waste at once, and not an edge at a time.
-fn sweep(graph: Graph, hub: Int, far: Int) -> List<Int> {
-  proved require graph.has_node(hub), graph.has_node(far)
-  claim result.size == graph.node_count()
-  claim never panics
-  claim terminates
-
-  var turns = lex_bfs.search(graph, far).ranks.map(rank => -rank)
-  turns[hub] = 1
-  turns
 }
 
 pub spec fn Completion.has_fill(self, a: Int, b: Int) -> Bool {

@@ -95,7 +95,7 @@ fn without_waste(graph: Graph, elimination: Elimination) -> Completion {
   claim terminates
 
   filled = elimination.filled_graph()
-  waste = thinning.waste(graph, filled, elimination.order, none)
+  waste = thinning.waste(graph, filled, elimination.order)
   completion_from(graph, graphs.without_edges(filled, waste))
 }
 

@@ -98,10 +98,8 @@ fn Groups.drop_first_node(edit self, group: Int) {
 // A search that's under way. `group_of[node]` only means something while that node is waiting.
 type Search { order: Order, group_of: List<Int>, groups: Groups }
 
-// Returns the nodes in the order that the search visits them, starting from `first`, or else from
-// node 0.
-pub fn search(graph: Graph, first: Int? = none) -> Order {
-  proved require if first is some(node) { graph.has_node(node) }
+// Returns the nodes in the order that the search visits them, starting from node 0.
+pub fn search(graph: Graph) -> Order {
   claim result.nodes.size == graph.node_count()
   claim result.is_lexicographic(graph, graph.node_count())
   claim never panics
@@ -114,7 +112,6 @@ pub fn search(graph: Graph, first: Int? = none) -> Order {
     groups: Groups { all: [Group { start: 0, end: node_count }] },
   }
 
-  if first is some(node) { state.order.move(node, 0) }
   for visit in 0..node_count {
     // Nodes share a group just when they're tied, and each broken tie went to the right node.
     invariant state.groups_are_ties(graph, visit) and state.order.is_lexicographic(graph, visit)

@@ -16,15 +16,9 @@ import ./tallies { Tally }
 const nearby_count = 8
 
 // Returns the edges to take out of a chordal graph, so that it has only as much fill as the smaller
-// graph needs. If there are `turns`, the suspect with the lowest is checked first.
-pub fn waste(
-  graph: Graph,
-  chordal: Graph,
-  order: Order,
-  take turns: List<Int>?,
-) -> List<(Int, Int)> {
+// graph needs.
+pub fn waste(graph: Graph, chordal: Graph, order: Order) -> List<(Int, Int)> {
   proved require order.is_perfect(chordal), chordal.extends(graph)
-  proved require if turns is some(all) { all.size == graph.node_count() }
   claim chordal.can_shed(graph, result)
   claim never panics
   claim terminates
@@ -34,7 +28,7 @@ pub fn waste(
     tally: Tally(cover),
     cover,
     lost: [],
-    suspects: Suspects(graph.node_count(), turns),
+    suspects: Suspects(graph.node_count()),
   }
 
   state.suspects.add_all(state.cover, suspects)
@@ -293,20 +287,17 @@ fn Thinning.is_wasted(self, graph: Graph, node: Int, other: Int) -> Bool {
 }
 
 // The nodes that have yet to be checked. The cheapest go first, so that a hub waits until the other
-// ends of its edges have been dealt with, and isn't checked again for each of them. If there
-// are `turns`, they stand in for the costs.
-type Suspects { by_cost: Heap<(Int, Int)>, is_waiting: List<Bool>, turns: List<Int>? }
-  claim if @turns is some(turns) { turns.size == @is_waiting.size }
+// ends of its edges have been dealt with, and isn't checked again for each of them.
+type Suspects { by_cost: Heap<(Int, Int)>, is_waiting: List<Bool> }
   claim every (_, node) in @by_cost.items() { 0 <= node < @is_waiting.size }
   claim every node, is_waiting in @is_waiting {
     not is_waiting or any entry in @by_cost.items() { entry.1 == node }
   }
 
-fn Suspects.new(node_count: Size, take turns: List<Int>?) -> Suspects {
-  proved require if turns is some(all) { all.size == node_count }
+fn Suspects.new(node_count: Size) -> Suspects {
   claim result.is_waiting.size == node_count
 
-  Suspects { by_cost: Heap(), is_waiting: List.filled(node_count, false), turns }
+  Suspects { by_cost: Heap(), is_waiting: List.filled(node_count, false) }
 }
 
 fn Suspects.add_all(edit self, cover: Cover, nodes: [Int]) {
@@ -316,9 +307,7 @@ fn Suspects.add_all(edit self, cover: Cover, nodes: [Int]) {
   claim every node: Int { @has(node) == ((old self).has(node) or nodes.has(node)) }
   claim never panics
 
-  for node in nodes {
-    @add(node, if @turns is some(turns) { turns[node] } else { cover.ids_at[node].size })
-  }
+  for node in nodes { @add(node, cover.ids_at[node].size) }
 }
 
 fn Suspects.add(edit self, node: Int, cost: Int) {

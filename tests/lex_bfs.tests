@@ -32,11 +32,3 @@ test "the search follows the textbook rule on larger graphs" (seed: u32) {
   graph = random_graph(edit rng, 40)
   expect is_lexicographic(graph, lex_bfs.search(graph).nodes)
 }
-
-test "the search can start from any node" (seed: u32) {
-  var rng = random.new(seed)
-  graph = random_graph(edit rng, 20)
-  first = rng.below(20)
-  nodes = lex_bfs.search(graph, first).nodes
-  expect nodes[0] == first and is_lexicographic(graph, nodes)
-}

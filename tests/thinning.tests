@@ -5,7 +5,7 @@ import ../src/thinning
 import ./samples { edges_of, graph_of, random_chordal_graph }
 
 fn waste_of(graph: Graph, chordal: Graph) -> List<(Int, Int)> {
-  waste = thinning.waste(graph, chordal, lex_bfs.search(chordal).reversed(), graph.nodes())
+  waste = thinning.waste(graph, chordal, lex_bfs.search(chordal).reversed())
   waste.map(((a, b)) => (min(a, b), max(a, b))).sorted()
 }
 
