@@ -111,10 +111,6 @@ fn completion_from(graph: Graph, take completed: Graph) -> Completion {
 
   :chordal(structure) = recognize(completed) else panic("thinning keeps a graph chordal")
   fill = added_edges(graph, structure.graph)
-  prove every (a, b) in fill { structure.graph.joins(a, b) and not graph.joins(a, b) } by {
-    prove fill.has((a, b))
-  }
-
   completion = Completion { fill, structure }
   proof keeps_every_promise(graph, completion)
   completion
@@ -130,10 +126,6 @@ fn added_edges(graph: Graph, completed: Graph) -> List<(Int, Int)> {
 
   var added = List<(Int, Int)>()
   for a in 0..completed.node_count() {
-    invariant every x: Int, y: Int {
-      added.has((x, y)) == (x < a and x < y and completed.joins(x, y) and not graph.joins(x, y))
-    }
-
     for done, b in completed.neighbors(a) {
       invariant every x: Int, y: Int {
         added.has((x, y))

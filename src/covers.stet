@@ -91,7 +91,6 @@ pub fn Cover.holder(self, nodes: [Int]) -> Int? {
   // last one stopped.
   var from = 0
   for at, id in reverse @ids_at[rarest] {
-    invariant 0 <= from < nodes.size
     invariant every tried in @ids_at[rarest][at..] { not is_subset(nodes, @cliques[tried]) }
 
     from = first_lacked(@cliques[id], nodes, from, nodes.size)

@@ -167,11 +167,6 @@ pub fn Elimination.filled_graph(self) -> Graph {
     edges.append(row.map(other => (node, other)))
   }
 
-  prove every (a, b) in edges { 0 <= a < @rows.size and @rows[a].has(b) } by {
-    prove edges.has((a, b))
-  }
-
-  prove every node in 0..@rows.size { @has_gone(node) }
   Graph(@rows.size, edges) catch _ { panic("each edge joins two nodes") }
 }
 

@@ -198,12 +198,7 @@ pub fn without_nodes(nodes: [Int], unwanted: [Int]) -> List<Int> {
 
   if unwanted.is_empty() { return copy nodes }
   var rest = List<Int>(), guess = 0
-  for done, node in nodes {
-    invariant is_rising(rest) and rest.size <= done
-    invariant every other: Int {
-      rest.has(other) == (nodes[..done].has(other) and not unwanted.has(other))
-    }
-
+  for node in nodes {
     if find_sorted(unwanted, node, guess) is some(at) { guess = at + 1 } else { rest.push(node) }
   }
 

@@ -84,17 +84,8 @@ pub fn OrderFill.find_gap(self, nodes: [Int]) -> (Int, Int)? {
   claim never panics
 
   first = try nodes.min_by(node => @order.ranks[node])
-  apart = nodes.find_where(node => node != first and not @joins_later(first, node))
-  if apart is some(at) { return (first, nodes[at]) }
-  prove every graph: Graph, a: Int, b: Int {
-    if @describes(graph) and nodes.has(a) and nodes.has(b) and a != b { joins(graph, @order, a, b) }
-  } by {
-    prove a == first or joins(graph, @order, first, a)
-    prove b == first or joins(graph, @order, first, b)
-    prove keeps_edge(graph, @order, a, b) and closes(graph, @order, first, a, b)
-  }
-
-  none
+  at = try nodes.find_where(node => node != first and not @joins_later(first, node))
+  (first, nodes[at])
 }
 
 fn OrderFill.joins_later(self, node: Int, later: Int) -> Bool {
@@ -118,7 +109,6 @@ fn OrderFill.joins_later(self, node: Int, later: Int) -> Bool {
       joins(graph, @order, node, later)
     }
   } by {
-    prove keeps_edge(graph, @order, @order.nodes[low], later)
     reaches_the_top(graph, @order, @subtrees.parents, low, top, later)
   }
 

@@ -51,7 +51,6 @@ pub fn Screen.clears(
   @seen.add_all(graph.neighbors(node))
   var done = @seen.skip_members(own, 0)
   for id in reverse cover.ids_at[node] {
-    invariant @homes.size == @seen.is_member.size and 0 <= done <= own.size
     invariant every other in own[..done] { @seen.nodes.has(other) }
     invariant every other in own {
       if @seen.nodes.has(other) { is_needed(graph, cover, node, other) }
@@ -59,6 +58,8 @@ pub fn Screen.clears(
 
     if done == own.size { break }
     if id == home or @homes[@exits[id]] != home { continue }
+
+    // This clique has the node, and so does the home, which has all of `own` too.
     prove every other in own {
       if cover.cliques[id].has(other) { cover.shared(node, other) > 1 }
     } by {

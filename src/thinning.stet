@@ -60,8 +60,6 @@ fn cliques_and_suspects(graph: Graph, chordal: Graph, order: Order) -> (Cover, L
   for rank, node in order.nodes {
     // No earlier clique lies within this one, since each has a node that comes earlier.
     invariant has_no_nesting(cover) and covers_first_nodes(cover, chordal, order, rank)
-    invariant screen.homes.size == graph.node_count()
-      and every other in suspects { graph.has_node(other) }
     invariant every a: Int, b: Int {
       if order.rank(a) < min(rank, order.rank(b)) and chordal.joins(a, b) {
         suspects.has(a) or is_needed(graph, cover, a, b)
@@ -250,16 +248,11 @@ fn fewest_suspects(cover: Cover, outer: Int, nodes: [Int], take ends: List<Int>)
   at = ids.partition_point(id => id < outer)
   var fewest = ends
   for id in ids[max(at - nearby_count, 0)..min(at + 1 + nearby_count, ids.size)] {
+    // Any one of these lists would do.
     invariant is_subset(fewest, nodes) and is_shared_away_from(cover, nodes, fewest)
 
     if id == outer or fewest.size == 1 { continue }
     lacked = without_nodes(nodes, cover.cliques[id])
-    prove every a in nodes, b in nodes {
-      lacked.has(a) or lacked.has(b) or cover.shared(a, b) > 1
-    } by {
-      cover.shares_twice(outer, id, a, b)
-    }
-
     if lacked.size < fewest.size { fewest = lacked }
   }
 

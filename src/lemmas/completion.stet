@@ -17,8 +17,6 @@ proof fn keeps_every_promise(graph: Graph, completion: Completion) {
   needed_edges_are_missed(completed)
   prove every (a, b) in fill {
     a < b and not graph.joins(a, b) and completed.is_chordal_only_with(a, b)
-  } by {
-    prove fill.has((a, b))
   }
 
   prove every own: Structure {

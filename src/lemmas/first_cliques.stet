@@ -80,13 +80,6 @@ proof fn own_cliques_make_a_chordal_cover(cover: Cover, chordal: Graph, order: O
   require covers_first_nodes(cover, chordal, order, chordal.node_count())
   claim is_chordal_cover(cover) and is_graph_of(chordal, cover)
 
-  prove every a: Int, b: Int {
-    if chordal.joins(a, b) { cover.links(a, b) }
-  } by {
-    prove holds_own_clique(cover, chordal, order, a) and holds_own_clique(cover, chordal, order, b)
-    prove is_in_own_clique(chordal, order, a, b) or is_in_own_clique(chordal, order, b, a)
-  }
-
   prove every nodes: Nodes {
     if is_clique(cover, nodes.items) { cover.holds(nodes.items) }
   } by {

@@ -103,7 +103,6 @@ proof fn cut_frees_only_at_its_ends(
   cut_removes_edges(graph, cut, before, dropped, halfway, after)
   taking_in(halfway, dropped, cut.others)
   taking_in(after, halfway, cut.kept)
-  prove after.holds(cut.others) and after.holds(cut.kept)
   if after.cliques.find_where(clique => is_subset(cut.others, clique)) is some(this) {
     if after.cliques.find_where(clique => is_subset(cut.kept, clique)) is some(that) {
       prove every node in cut.others {

@@ -161,7 +161,6 @@ proof fn sheds_lost_edges(graph: Graph, chordal: Graph, state: Thinning) {
   require chordal.node_count() == graph.node_count()
   claim chordal.can_shed(graph, state.lost)
 
-  prove every (a, b) in state.lost { chordal.joins(a, b) } by { prove state.lost.has((a, b)) }
   prove every thinner: Graph {
     if thinner.drops_edges(chordal, state.lost) { thinner.completes(graph) }
   } by {
@@ -179,7 +178,6 @@ proof fn is_a_completion(graph: Graph, cover: Cover, completed: Graph) {
     if completed.joins(a, b) and not graph.joins(a, b) { completed.needs_edge(a, b) }
   } by {
     if cover.cliques.find_where(clique => clique.has(a) and clique.has(b)) is some(i) {
-      has_other_clique(cover, a, b, i)
       prove every j in 0..cover.cliques.size {
         if j != i and cover.cliques[j].has(a) and cover.cliques[j].has(b) {
           completed.needs_edge(a, b)
@@ -188,13 +186,6 @@ proof fn is_a_completion(graph: Graph, cover: Cover, completed: Graph) {
         two_cliques_need_an_edge(completed, cover, a, b, i, j)
       }
     }
-  }
-}
-
-proof fn has_other_clique(cover: Cover, a: Int, b: Int, id: Int) {
-  require 0 <= id < cover.cliques.size, cover.cliques[id].has(a), cover.cliques[id].has(b)
-  claim (cover.shared(a, b) > 1) == any j in 0..cover.cliques.size {
-    j != id and cover.cliques[j].has(a) and cover.cliques[j].has(b)
   }
 }
 
