@@ -45,8 +45,11 @@
 - With no order, the fill is about as small as always eliminating a node with the fewest remaining
   neighbors leaves: at most 10,000 edges for a 30 by 30 grid, and 1,500,000 for 200 by 200.
 - Completing a mesh of tens of thousands of nodes, a long ring or a sparse graph with a hub takes
-  seconds at most, except in the poor orders that README.md lists. A chordal graph takes about as
-  long as recognizing it.
+  seconds, if the caller's order or the package's own adds under ten million edges. One that adds
+  more may take minutes, but the torus, the square grid by fewest neighbors and the ladder in
+  README.md take under 30 s each.
+- Completing a chordal graph takes about as long as recognizing it.
+- Listing the safe edges may take a minute or more where cliques are large.
 - Adding an edge to a completion gives a completion of the caller's graph with that edge, so rules 8
   and 9 hold of it. The old one stays usable. A bad edge fails as it does for a graph.
 - Adding an edge that the graph had changes nothing. One that was fill leaves the fill, and the
@@ -54,7 +57,7 @@
 - When an edge is added, wasting no fill comes first. All of the old fill stays whenever the rules
   allow that. Otherwise the result needn't keep the very most.
 - The same completion and edge always give the same result, whichever end is named first.
-- Adding an edge to a completed mesh of tens of thousands of nodes takes seconds at most, except
-  after those poor orders, or if it frees millions of fill edges.
+- Adding an edge to a completed mesh takes seconds if it has under ten million fill edges, and under
+  30 s for the torus in README.md. An edge that frees millions of fill edges may take longer.
 - An added edge's new fill is all at one end, which is the one that loses less old fill. If they
   tie, it's at the one that needs less new fill, and then at the lower.

@@ -144,6 +144,12 @@ nodes, and m more that are each joined to a different 10 of those. There are onl
 but listing them took 0.5 s, 2 s and 9 s for m of 5,000, 10,000 and 20,000. On the largest,
 `safe_partners` took 4 ms for one node.
 
+**So `safe_edges` can take a minute on a few thousand nodes,** if hundreds or thousands of them are
+each joined to most of a clique of hundreds or more. The worst measured time is 70 s, to list 2,000
+edges for a clique of 2,000, with 2,000 more nodes that each miss a different one of its members. A
+clique of 200, with 5,000 more nodes joined to all of it, took 62 s to list 12 million. If you only
+need some nodes' edges, `safe_partners` took at most 0.2 s for one.
+
 On a graph of a million nodes and ten million edges, numbered at random, one core took about 1 s to
 build it, 2 s to recognize it, 0.2 s each for the cliques, the coloring and an independent set, and
 2 s to list its million safe edges, in under 1 GB. test/large_graphs.stet times other shapes too.
@@ -155,42 +161,59 @@ times on one core, and memory was usually 70 to 100 bytes for each fill edge of 
 | Graph | Order | Fill edges | Time |
 |-|-|-:|-:|
 | 200 by 200 grid | none | 1,102,686 | 0.4 s |
-| The same, numbered at random | none | 1,127,788 | 0.7 s |
-| 200 by 200 grid | row by row | 7,860,898 | 3 s |
-| 200 by 200 grid | random | 2,959,068 | 2 s |
-| 1,000 by 1,000 grid | none | 56,103,006 | 41 s |
-| 30 by 30 by 30 grid | none | 6,002,317 | 3 s |
+| The same, numbered at random | none | 1,127,788 | 0.5 s |
+| 200 by 200 grid | row by row | 7,860,898 | 0.9 s |
+| 200 by 200 grid | random | 2,959,068 | 0.8 s |
+| 200 by 200 grid | fewest neighbors first | 23,092,740 | 4 s |
+| 200 by 200 torus, and one more edge | row by row | 15,741,199 | 2 s |
+| 10 rows of 2,000 | row by row | 33,967,008 | 6 s |
+| 1,000 by 1,000 grid | none | 56,103,006 | 30 s |
+| 30 by 30 by 30 grid | none | 6,002,317 | 1.3 s |
+| 30 by 30 by 30 grid | row by row | 23,059,408 | 2 s |
 | Ring of 100,000 | none | 99,997 | 0.1 s |
 | That ring and a hub | none, or the hub first | 99,997 | 0.1 s |
+| Ladder of 5,000 rungs and a hub | breadth first, reversed | 24,975,010 | 4 s |
 
-**It's slow where the completed graph has many large cliques that overlap,** since the search for
-waste takes time for each pair of nodes in each of them. A poor order makes those, and also more
-waste to take out:
-- The 30 by 30 by 30 grid, row by row, got 23 million fill edges in 35 s. A 25 by 25 by 25 grid in a
-  random order got 17 million in 67 s, and took 4.5 GB.
-- A sparse graph of 15,000 nodes with many hubs, grown by joining each new node to two popular ones
-  and eliminated newest first, got 2.4 million in 9 s. With no order, twice as many nodes took 2 s.
+**An order that makes tens of millions of fill edges can take minutes.** Time goes by the fill, and
+also by the waste, since taking out one edge can cost as much as its clique is large, or more. The
+risk is in an order that leaves thousands of nodes joined to each other for long: one that starts
+with a 3D mesh's surface, takes a 3D mesh at random, or takes hubs early. With no order, none of
+these is slow.
+
+| Graph | Order | Fill edges | Time |
+|-|-|-:|-:|
+| 30 by 30 by 30 grid | fewest neighbors first | 67,673,739 | **311 s, the worst measured** |
+| 25 by 25 by 25 grid | fewest neighbors first | 25,413,159 | 19 s |
+| 30 by 30 by 30 grid | random | 45,847,441 | 36 s |
+| 25 by 25 by 25 grid | random | 16,569,562 | 8 s |
+| 30,000 nodes with many hubs | breadth first | 50,496,349 | 116 s |
+| 15,000 nodes with many hubs | newest first | 2,289,526 | 0.7 s |
+
+The graphs with many hubs were grown by joining each new node to two popular ones. With no order,
+the larger took 0.7 s.
 
 **The fill itself can be quadratic,** and then so are time and memory. A random graph of 20,000 nodes
-and 60,000 edges got 25 million fill edges in 11 s, with no order. If two hubs share 10,000 neighbors
+and 60,000 edges got 25 million fill edges in 4 s, with no order. If two hubs share 10,000 neighbors
 and your order starts with a hub, the only fill within it has 50 million.
 
 ### Adding an edge
 Each call builds a new structure, so it takes time that goes by the size of the completed graph.
-Each of these edges joins two opposite corners, or the two ends of the path.
+Each of these edges joins two opposite corners, or the two ends of the path. On the torus, it's
+(0, 39700).
 
 | Graph | Completed | Old fill | Lost | New | Time |
 |-|-|-:|-:|-:|-:|
 | 200 by 200 grid | with no order | 1,102,686 | 0 | 1,321 | 0.4 s |
 | That grid and a path of 1,000 | with no order | 1,102,686 | 0 | 997 | 0.4 s |
 | 200 by 200 grid | row by row | 7,860,898 | 397 | 39,996 | 2 s |
-| 30 by 30 by 30 grid | with no order | 6,002,317 | 0 | 3,841 | 2 s |
-| 30 by 30 by 30 grid | row by row | 23,059,408 | 1,882 | 26,995 | 7 s |
-| 1,000 by 1,000 grid | with no order | 56,103,006 | 0 | 9,175 | 18 s |
+| 200 by 200 torus | row by row | 15,760,994 | 40,588 | 39,895 | 4 s |
+| 30 by 30 by 30 grid | with no order | 6,002,317 | 0 | 3,841 | 1 s |
+| 30 by 30 by 30 grid | row by row | 23,059,408 | 1,882 | 26,995 | 3 s |
+| 1,000 by 1,000 grid | with no order | 56,103,006 | 0 | 9,175 | 14 s |
 
-**It's slower if the edge frees millions of fill edges.** Take two 140 by 140 grids that meet only
-at two nodes, and an order that goes through both row by row, in step. Joining those two nodes freed
-half of the 11 million fill edges, and took 17 s. Completed with no order, it took 0.4 s.
+**It can be slower if the edge frees millions of fill edges.** Take two 140 by 140 grids that meet
+only at two nodes, and an order that goes through both row by row, in step. Joining those two nodes
+freed half of the 11 million fill edges, and took 4 s. Completed with no order, it took 0.3 s.
 
 ## How far to trust it
 The claims use the definitions in src/definitions.stet.
@@ -239,7 +262,7 @@ Proved of adding an edge to a completion:
 
 **Where the proofs stop.**
 - They assume that memory doesn't run out, and that Stet's standard library keeps its own claims.
-- They show that a call ends, but not how soon. REVIEWS.md has meshes that take minutes.
+- They show that a call ends, but not how soon.
 - They don't say which hole you're shown, which of several equally good answers you get, or how small
   a minimal fill is.
 - They don't say how much of the old fill stays when you add an edge that was neither yours nor fill.
@@ -258,10 +281,14 @@ from `recognize`. Both of those checks are proved to pass.
   leaves on grids.
 - That an unsafe edge always brings some new fill, and that old fill is lost only where no result
   could keep it all, which is compared with brute force on graphs of eight nodes.
+- That a caller's code which changes a completion, or builds one, is refused. The compiler does that,
+  and test/misuse.sh tries the ways.
 - That those three calls panic on a number that isn't a node.
 - The messages of `BadEdge`, `BadOrder` and `WrongWeightCount`.
 - The speeds above. test/speed.stet sets time limits on chordal graphs with hubs and large cliques.
   test/large_graphs.stet checks answers on graphs of up to a million nodes, some with a hole deep
   inside, and only prints their times. test/completion.stet gives each of its meshes, rings and
-  hubs 10 s, to be completed or to take an edge. The slow shapes, the 30 by 30 by 30 grid and the
-  grid of a million nodes were timed by hand.
+  hubs 10 s, to be completed or to take an edge. test/solver_orders.stet gives 30 s each to the
+  torus, the square grid by fewest neighbors and the ladder. test/drawn_orders.stet draws meshes,
+  orders and edges, and allows 40 times as long as recognizing the result. The slow shapes, the wide
+  grid, the 30 by 30 by 30 grid and the grid of a million nodes were timed by hand.
