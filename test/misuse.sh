@@ -44,6 +44,7 @@ square='^answer: \[\] \[\[0, 1, 2\], \[0, 2, 3\]\] 3$'
 pentagon='^answer: \[\(2, 4\)\] \[\[0, 1, 4\], \[1, 2, 4\], \[2, 3, 4\]\] 3$'
 
 expect 4 'var mine = copy completion.fill; mine.clear()' '0, 2' "$square"
+expect 4 'var mine = take completion.fill' '0, 2' "$refused"
 expect 4 '_ = completion.fill.pop()' '0, 2' "$refused|$square"
 expect 4 'completion.fill.clear()' '0, 2' "$refused|$square"
 expect 5 'completion.fill.push((0, 1))' '4, 1' "$refused|$pentagon"

@@ -98,6 +98,25 @@ test "if both ends keep the old fill, the one that needs less new fill is used" 
   expect before.with_edge(0, 5).fill == [(1, 5), (2, 5)]
 }
 
+test "if the ends tie, the new fill is at the lower, whatever the earlier order would add" {
+  path = in_rising_order(5, [(0, 1), (1, 2), (2, 3), (3, 4)])
+  expect path.with_edge(4, 0).fill == [(0, 2), (0, 3)]
+  expect in_rising_order(5, ring(0, 5)).fill == [(1, 4), (2, 4)]
+}
+
+test "the ends also tie if each loses as much old fill, and needs as much new" {
+  before = in_rising_order(6, ring(0, 6))
+  expect before.fill == [(1, 5), (2, 5), (3, 5)]
+  expect before.with_edge(3, 0).fill == [(0, 2), (3, 5)]
+}
+
+test "keeping old fill counts for more than needing little new fill" {
+  // New fill at node 0 would be just (0, 2), but would keep none of the old.
+  before = in_rising_order(6, ring(0, 5) + [(5, 0), (5, 2)])
+  expect before.fill == [(1, 4), (1, 5), (2, 4), (4, 5)]
+  expect before.with_edge(0, 3).fill == [(1, 3), (1, 5), (3, 5)]
+}
+
 // Tries every set of new edges at the two ends.
 fn can_keep_all_fill(graph: Graph, before: Completion, a: Int, b: Int) -> Bool {
   own = edges_of(graph) + [(a, b)]

@@ -38,6 +38,23 @@ test "a ring of five gets the two edges that its order adds" {
   expect completion.structure.best_coloring().color_count == 3
 }
 
+test "a completion's structure answers for the completed graph" {
+  square = complete(Graph(4, ring(0, 4)))
+  expect square.fill == [(1, 3)]
+
+  // In the square itself, nodes 1 and 3 would weigh 9.
+  heaviest = square.structure.heaviest_independent_set([1, 5, 1, 4])
+  expect heaviest.nodes == [1] and heaviest.weight == 5
+  expect square.structure.best_coloring().color_count == 3
+  expect square.structure.safe_edges() == [(0, 2)]
+}
+
+test "a caller can loop over the fill without naming the completion" {
+  var seen = List<(Int, Int)>()
+  for edge in complete(Graph(4, ring(0, 4))).fill { seen.push(edge) }
+  expect seen == [(1, 3)]
+}
+
 test "an order's waste is removed" {
   graph = Graph(5, ring(0, 4) + [(0, 4)])
   expect fill_of_order(graph, [0, 1, 2, 3, 4]) == [(1, 3), (1, 4), (2, 4), (3, 4)]

@@ -1,4 +1,6 @@
 import chordal { BadEdge, Graph }
+import sim
+import tasks
 import ../src/graphs
 
 test "edges have no direction, and repeats count once" {
@@ -21,6 +23,24 @@ test "a bad edge is refused by name" {
   expect Graph(0, [(0, 0)]) fails :unknown_node(0, 0)
   expect Graph(3, [(2, 2)]) fails :self_loop(2)
 }
+
+test "of several bad edges, the first is the one that's named" {
+  expect Graph(3, [(0, 1), (2, 2), (1, 3)]) fails :self_loop(2)
+  expect Graph(3, [(0, 1), (3, 1), (2, 2)]) fails :unknown_node(3, 1)
+}
+
+fn panics_on_count(node_count: Int) -> Bool {
+  sim.allow_panics(1)
+  tasks.isolated(() => {
+    _ = Graph(node_count, []) catch _ {}
+  }) catch stop {
+    return stop.reason is :panic
+  }
+
+  false
+}
+
+test "a negative count of nodes panics" { expect panics_on_count(-1) and not panics_on_count(0) }
 
 test "adding an edge makes a new graph, and checks the edge" {
   graph = Graph(3, [(1, 2)])
