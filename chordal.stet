@@ -16,11 +16,12 @@ part src/lemmas/safe_edges
 part src/lemmas/unsafe_edges
 
 import ./src/elimination { Elimination }
-import ./src/graphs { is_rising, is_subset }
+import ./src/graphs { lower_first }
 import ./src/holes { Corner }
 import ./src/lex_bfs { Order }
 import ./src/min_degree
 import ./src/order_fill { OrderFill }
+import ./src/rising_lists { is_rising, is_subset }
 import ./src/thinning
 
 pub type Graph = graphs.Graph

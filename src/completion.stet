@@ -110,13 +110,14 @@ fn completion_from(graph: Graph, take completed: Graph) -> Completion {
   claim terminates
 
   :chordal(structure) = recognize(completed) else panic("thinning keeps a graph chordal")
-  fill = added_edges(graph, structure.graph)
+  fill = fill_of(graph, structure.graph)
   completion = Completion { fill, structure }
   proof keeps_every_promise(graph, completion)
   completion
 }
 
-fn added_edges(graph: Graph, completed: Graph) -> List<(Int, Int)> {
+// Returns the edges that only the completed graph has.
+fn fill_of(graph: Graph, completed: Graph) -> List<(Int, Int)> {
   claim every j in 0..result.size, i in 0..j { result[i] < result[j] }
   claim every a: Int, b: Int {
     result.has((a, b)) == (a < b and completed.joins(a, b) and not graph.joins(a, b))
@@ -124,23 +125,23 @@ fn added_edges(graph: Graph, completed: Graph) -> List<(Int, Int)> {
 
   claim never panics
 
-  var added = List<(Int, Int)>()
+  var fill = List<(Int, Int)>()
   for a in 0..completed.node_count() {
     for done, b in completed.neighbors(a) {
       invariant every x: Int, y: Int {
-        added.has((x, y))
+        fill.has((x, y))
           == (x < y
             and completed.joins(x, y)
             and not graph.joins(x, y)
             and (x < a or (x == a and completed.neighbors(a)[..done].has(y))))
       }
 
-      prove every (x, y) in added { x < a or (x == a and y < b) } by { prove added.has((x, y)) }
-      if a < b and not graph.has_edge(a, b) { added.push((a, b)) }
+      prove every (x, y) in fill { x < a or (x == a and y < b) } by { prove fill.has((x, y)) }
+      if a < b and not graph.has_edge(a, b) { fill.push((a, b)) }
     }
   }
 
-  added
+  fill
 }
 
 // All that's promised of a completion, however it was made.

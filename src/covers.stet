@@ -1,7 +1,7 @@
 // Edges that are kept as the cliques that cover them, so that joining every two of k nodes takes k
 // steps and not k squared.
 
-import ./graphs { find_sorted, is_rising, is_subset }
+import ./rising_lists { find_with_guess, is_rising, is_subset }
 
 // A clique's id is its place in `cliques`, and one that's dropped stays there with no nodes.
 // `ids_at[node]` has each clique that the node is in, and those dropped since the last tidying. The
@@ -82,6 +82,7 @@ pub fn Cover.tidy(edit self) {
 pub fn Cover.holder(self, nodes: [Int]) -> Int? {
   proved require nodes.size > 0, every node in nodes { 0 <= node < @ids_at.size }
   claim if result is some(id) { 0 <= id < @cliques.size and is_subset(nodes, @cliques[id]) }
+
   claim if result is none { not @holds(nodes) }
   claim never panics
 
@@ -113,7 +114,7 @@ fn first_lacked(clique: [Int], nodes: [Int], from: Int, to: Int) -> Int? {
 
   var guess = 0
   for at in from..to {
-    found = find_sorted(clique, nodes[at], guess) else return at
+    found = find_with_guess(clique, nodes[at], guess) else return at
     guess = found + 1
   }
 

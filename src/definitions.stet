@@ -35,10 +35,6 @@ pub spec fn Graph.joins_both(self, node: Int, a: Int, b: Int) -> Bool {
   @joins(node, a) and @joins(node, b)
 }
 
-pub spec fn is_subset(these: [Int], those: [Int]) -> Bool {
-  every node in these { those.has(node) }
-}
-
 // Each node has one of the colors in `0..color_count`, and no edge joins two of the same color.
 pub spec fn Graph.is_coloring(self, colors: [Int], color_count: Int) -> Bool {
   color_count >= 0

@@ -5,9 +5,10 @@
 // it's next asked for, so a hub costs nothing while the nodes around it are eliminated.
 
 import ./covers { Cover }
-import ./graphs { Graph, is_rising, sort_uniquely }
+import ./graphs { Graph }
 import ./lex_bfs { Order }
 import ./node_sets { NodeSet }
+import ./rising_lists { is_rising, sort_uniquely }
 
 pub type Elimination {
   // The first `done` nodes of the order have been eliminated, and the rest remain.

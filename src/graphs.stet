@@ -2,6 +2,10 @@
 
 part definitions
 
+import ./rising_lists {
+  add_uniquely, find_sorted, has_same_nodes, is_rising, sort_uniquely, without_nodes,
+}
+
 pub type Graph { adjacent: List<List<Int>> }
   claim every row in @adjacent { is_rising(row) }
   claim every node, row in @adjacent {
@@ -121,19 +125,8 @@ pub fn check_edge(node_count: Size, a: Int, b: Int) fails BadEdge {
   if a == b { fail :self_loop(a) }
 }
 
-fn add_uniquely(edit nodes: List<Int>, node: Int) {
-  claim is_rising(nodes) and has_same_nodes(nodes, old nodes + [node])
-
-  nodes.push(node)
-  sort_uniquely(edit nodes)
-}
-
-pub fn sort_uniquely(edit nodes: List<Int>) {
-  claim is_rising(nodes) and has_same_nodes(nodes, old nodes)
-
-  nodes.sort()
-  nodes.dedup()
-}
+// The fill and the safe edges list each edge in this form.
+pub fn lower_first(a: Int, b: Int) -> (Int, Int) { (min(a, b), max(a, b)) }
 
 pub fn Graph.node_count(self) -> Size { @adjacent.size }
 
@@ -163,46 +156,7 @@ pub fn Graph.has_edge(self, a: Int, b: Int) -> Bool {
   claim terminates
 
   row = @adjacent.get(a) else return false
-  has_sorted(row, b)
-}
-
-pub fn has_sorted(nodes: [Int], node: Int) -> Bool {
-  proved require is_rising(nodes)
-  claim result == nodes.has(node)
-
-  nodes.get(nodes.partition_point(other => other < node)) == node
-}
-
-// Trying a guess first saves most of the searches on a walk through two lists that are much alike.
-pub fn find_sorted(nodes: [Int], node: Int, guess: Int) -> Int? {
-  proved require is_rising(nodes)
-  claim if result is some(at) {
-    0 <= at < nodes.size and nodes[at] == node
-  } else {
-    not nodes.has(node)
-  }
-
-  if nodes.get(guess) == node { return guess }
-  at = nodes.partition_point(other => other < node)
-  if nodes.get(at) == node { at } else { none }
-}
-
-pub fn without_nodes(nodes: [Int], unwanted: [Int]) -> List<Int> {
-  proved require is_rising(nodes), is_rising(unwanted)
-  claim is_rising(result) and result.size <= nodes.size
-  claim every node: Int {
-    result.has(node) == (nodes.has(node) and not unwanted.has(node))
-  }
-
-  claim never panics
-
-  if unwanted.is_empty() { return copy nodes }
-  var rest = List<Int>(), guess = 0
-  for node in nodes {
-    if find_sorted(unwanted, node, guess) is some(at) { guess = at + 1 } else { rest.push(node) }
-  }
-
-  rest
+  find_sorted(row, b) is not none
 }
 
 // A graph keeps no trace of how its edges were given, so no answer can depend on that.
@@ -226,14 +180,4 @@ pub spec fn Graph.joins(self, a: Int, b: Int) -> Bool {
   claim if result { @has_node(a) and @has_node(b) and a != b }
 
   @has_node(a) and @adjacent[a].has(b)
-}
-
-pub spec fn is_rising(nodes: [Int]) -> Bool {
-  every j in 0..nodes.size {
-    every i in 0..j { nodes[i] < nodes[j] }
-  }
-}
-
-pub spec fn has_same_nodes(these: [Int], those: [Int]) -> Bool {
-  is_subset(these, those) and is_subset(those, these)
 }

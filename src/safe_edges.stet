@@ -153,8 +153,6 @@ fn all_pairs(these: [Int], those: [Int]) -> List<(Int, Int)> {
   pairs
 }
 
-fn lower_first(a: Int, b: Int) -> (Int, Int) { (min(a, b), max(a, b)) }
-
 // If two nodes aren't joined, each of their common neighbors comes before the later of them.
 fn Structure.rank_after_common_neighbors(self, a: Int, b: Int) -> Int {
   require 0 <= a < @graph.node_count(), 0 <= b < @graph.node_count()

@@ -5,9 +5,10 @@
 // that we call its home. If any other has an edge of those, then so does one just below the home.
 
 import ./covers { Cover }
-import ./graphs { Graph, is_subset }
+import ./graphs { Graph }
 import ./lex_bfs { Order }
 import ./node_sets { NodeSet }
+import ./rising_lists { is_subset }
 
 // A clique's exit is the first of its nodes that isn't yet known to be at home there. So the exit's
 // home is the clique above. These only say where to look, and no claim depends on them.

@@ -1,7 +1,7 @@
 // Counts the cliques that one node shares with each of the others.
 
 import ./covers { Cover }
-import ./graphs { find_sorted, is_rising }
+import ./rising_lists { find_with_guess, is_rising }
 
 // Until it has a node, each count is zero.
 pub type Tally { pub readonly node: Int?, pub readonly counts: List<Int> }
@@ -41,7 +41,7 @@ fn Tally.add_unshared(edit self, cover: Cover, node: Int, other: Int?, change: I
     invariant @gains_unshared(old self, cover, node, other, change, counted)
 
     prove every at in counted..id { not cover.cliques[at].has(node) }
-    if find_sorted(skipped, id, guess) is some(at) {
+    if find_with_guess(skipped, id, guess) is some(at) {
       guess = at + 1
     } else {
       @add(cover.cliques[id], change)

@@ -7,8 +7,9 @@
 part lemmas/thinning, lemmas/first_cliques, lemmas/splits
 
 import ./covers { Cover }
-import ./graphs { Graph, is_rising, is_subset, without_nodes }
+import ./graphs { Graph }
 import ./lex_bfs { Order }
+import ./rising_lists { is_rising, is_subset, without_nodes }
 import ./screening { Screen, is_needed }
 import ./tallies { Tally }
 

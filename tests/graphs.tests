@@ -1,7 +1,6 @@
 import chordal { BadEdge, Graph }
 import sim
 import tasks
-import ../src/graphs
 
 test "edges have no direction, and repeats count once" {
   graph = Graph(4, [(2, 0), (0, 1), (1, 0), (0, 2)])
@@ -55,10 +54,4 @@ test "a refusal says what's wrong with the edge" {
   expect "{BadEdge.self_loop(2)}" == "an edge joins node 2 to itself"
   expect "{BadEdge.unknown_node(1, 3)}"
     == "the edge (1, 3) has an end that isn't a node of the graph"
-}
-
-test "taking nodes out of a rising list leaves the rest" (these: List<u8>, those: List<u8>) {
-  nodes = Set.of(these.map(node => Int(node % 16))).keys().sorted()
-  unwanted = Set.of(those.map(node => Int(node % 16))).keys().sorted()
-  expect graphs.without_nodes(nodes, unwanted) == nodes.filter(node => not unwanted.has(node))
 }
