@@ -1,4 +1,5 @@
-// Tests of what's private. Those in tests/ use the package as its callers do.
+// Tests of what's private to this module. An inner module's tests are beside it in src/, and those
+// in tests/ use the package as its callers do.
 
 import random
 import ./tests/model

@@ -1,8 +1,6 @@
 import random
-import ../src/lex_bfs { Order }
-import ../src/order_fill { OrderFill }
-import ./model { fill_of_order, is_clique }
-import ./samples { edges_of, graph_of, pairs, random_order, random_sparse_graph }
+import ../tests/model { fill_of_order, is_clique }
+import ../tests/samples { edges_of, graph_of, pairs, random_order, random_sparse_graph }
 
 test "the nodes that an order is said to join are those that eliminating joins" (seed: u32) {
   var rng = random.new(seed), order = Order(30)

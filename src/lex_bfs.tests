@@ -1,7 +1,5 @@
-import chordal { Graph }
 import random
-import ../src/lex_bfs
-import ./samples { each_small_graph, random_graph }
+import ../tests/samples { each_small_graph, random_graph }
 
 // The textbook rule: label each node with its visited neighbors, and visit one whose label is
 // greatest. An earlier neighbor adds a greater number.
@@ -19,16 +17,16 @@ fn is_lexicographic(graph: Graph, nodes: [Int]) -> Bool {
 
 test "the search breaks a tie that a plain breadth-first search wouldn't" {
   graph = Graph(4, [(0, 1), (0, 2), (0, 3), (1, 3)])
-  expect lex_bfs.search(graph).nodes == [0, 1, 3, 2]
+  expect search(graph).nodes == [0, 1, 3, 2]
   expect not is_lexicographic(graph, [0, 1, 2, 3])
 }
 
 test "the search follows the textbook rule on every small graph" {
-  each_small_graph(6, graph => { expect is_lexicographic(graph, lex_bfs.search(graph).nodes) })
+  each_small_graph(6, graph => { expect is_lexicographic(graph, search(graph).nodes) })
 }
 
 test "the search follows the textbook rule on larger graphs" (seed: u32) {
   var rng = random.new(seed)
   graph = random_graph(edit rng, 40)
-  expect is_lexicographic(graph, lex_bfs.search(graph).nodes)
+  expect is_lexicographic(graph, search(graph).nodes)
 }

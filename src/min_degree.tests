@@ -1,38 +1,12 @@
-import chordal { Graph }
 import random
-import ../src/elimination { Elimination }
-import ../src/lex_bfs { Order }
-import ../src/min_degree
-import ../src/order_fill { OrderFill }
-import ./model { fill_of_order, is_clique }
-import ./samples { edges_of, graph_of, random_order, random_sparse_graph }
-
-test "eliminating a node joins its remaining neighbors" {
-  var elimination = Elimination(Graph(5, [(0, 1), (1, 2), (2, 3), (3, 4), (4, 0)]))
-  for node in 0..5 { elimination.eliminate(node) }
-  expect elimination.rows == [[1, 4], [2, 4], [3, 4], [4], []]
-}
-
-test "a node has the model's neighbors when it goes, whenever it was updated before" (seed: u32) {
-  var rng = random.new(seed)
-  graph = random_sparse_graph(edit rng, 30)
-  order = random_order(edit rng, graph)
-  filled = graph_of(30, edges_of(graph) + fill_of_order(graph, order))
-
-  var elimination = Elimination(graph)
-  for at, node in order {
-    elimination.update(order[at + rng.below(30 - at)])
-    elimination.eliminate(node)
-    expect elimination.rows[node] == filled.neighbors(node).filter(other => order[at..].has(other))
-  }
-
-  expect elimination.order.nodes == order
-}
+import ../tests/model { fill_of_order, is_clique }
+import ../tests/samples { edges_of, graph_of, random_order, random_sparse_graph }
+import ./lex_bfs { Order }
 
 test "the node that goes next is the lowest of those with the fewest neighbors" (seed: u32) {
   var rng = random.new(seed)
   graph = random_sparse_graph(edit rng, 30)
-  order = min_degree.eliminate_all(graph).order.nodes
+  order = eliminate_all(graph).order.nodes
 
   var neighbors = graph.nodes().map(node => Set.of(graph.neighbors(node)))
   for at, node in order {
@@ -64,7 +38,7 @@ test "within an order, no node of low degree misses its chance to go ahead" (see
     }
   }
 
-  expect min_degree.eliminate_within(graph, OrderFill(graph, given)).order.nodes == order
+  expect eliminate_within(graph, OrderFill(graph, given)).order.nodes == order
 }
 
 fn eliminate(edit neighbors: List<Set<Int>>, node: Int) {
