@@ -216,7 +216,7 @@ only at two nodes, and an order that goes through both row by row, in step. Join
 freed half of the 11 million fill edges, and took 4 s. Completed with no order, it took 0.3 s.
 
 ## How far to trust it
-The claims use the definitions in src/definitions.stet.
+The claims use the definitions in src/definitions/.
 
 **Proved,** for every graph and all weights:
 - Every call in the table of calls ends, and without a panic, given nodes that exist and a node count

@@ -5,6 +5,7 @@ pub module
 
 part src/structure, src/ancestors, src/cliques, src/coloring, src/independent_sets
 part src/safe_edges, src/ends, src/completion, src/between, src/added_edges
+part src/definitions/completions
 part src/lemmas/open_corners
 part src/lemmas/completion
 part src/lemmas/no_fill

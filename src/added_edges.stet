@@ -116,7 +116,3 @@ fn Structure.refill(self, graph: Graph, hub: Int, nodes: [Int]) -> Refill {
   added = nodes.count(node => node != hub and not @graph.has_edge(hub, node))
   Refill { cost: (lost, added - (waste.size - lost)), joined: joined.graph, waste }
 }
-
-pub spec fn Completion.has_fill(self, a: Int, b: Int) -> Bool {
-  @fill.has((a, b)) or @fill.has((b, a))
-}

@@ -143,36 +143,3 @@ fn fill_of(graph: Graph, completed: Graph) -> List<(Int, Int)> {
 
   fill
 }
-
-// All that's promised of a completion, however it was made.
-pub spec fn Completion.completes(self, graph: Graph) -> Bool {
-  completed = @structure.graph
-  completed.completes(graph)
-    and completed.adds_edges(graph, @fill)
-    and (every j in 0..@fill.size, i in 0..j { @fill[i] < @fill[j] })
-    and (every (a, b) in @fill {
-      a < b and not graph.joins(a, b) and completed.is_chordal_only_with(a, b)
-    })
-    and (@fill.size == 0 or every accepted: Structure { not identical(accepted.graph, graph) })
-    and @structure.order_fills(graph)
-}
-
-// Eliminating the smaller graph in this structure's order gives just this structure's graph.
-spec fn Structure.order_fills(self, smaller: Graph) -> Bool {
-  every a: Int, b: Int {
-    smaller.joins_in_order(@order.nodes.reversed(), a, b) == @graph.joins(a, b)
-  }
-}
-
-spec fn BadOrder.is_first_in(self, graph: Graph, order: [Int]) -> Bool {
-  match self {
-    :wrong_length(entry_count, node_count) =>
-      entry_count == order.size and node_count == graph.node_count() and entry_count != node_count
-    :unknown_node(entry) => order.size == graph.node_count() and any at in 0..order.size {
-      order[at] == entry and graph.has_distinct_nodes(order[..at]) and not graph.has_node(entry)
-    }
-    :repeated_node(node) => order.size == graph.node_count() and any at in 0..order.size {
-      order[at] == node and graph.has_distinct_nodes(order[..at]) and order[..at].has(node)
-    }
-  }
-}

@@ -1,6 +1,6 @@
 // Undirected graphs, whose nodes are the numbers from 0 up to their count.
 
-part definitions
+part definitions/graphs, graph_edits
 
 import ./rising_lists {
   add_uniquely, find_sorted, has_same_nodes, is_rising, sort_uniquely, without_nodes,
@@ -81,43 +81,6 @@ pub fn Graph.with_edge(self, a: Int, b: Int) -> Graph fails BadEdge {
   Graph { adjacent }
 }
 
-// Returns the graph with the hub joined to each of these nodes, apart from itself.
-pub fn with_hub(graph: Graph, hub: Int, nodes: [Int]) -> Graph {
-  proved require graph.has_node(hub), every node in nodes { graph.has_node(node) }
-  claim result.adds_hub(graph, hub, nodes)
-  claim never panics
-
-  var adjacent = copy graph.adjacent
-  for done, node in nodes {
-    invariant every x, row in adjacent { x == hub or is_rising(row) }
-    invariant every x in 0..adjacent.size {
-      every y: Int {
-        adjacent[x].has(y) == (graph.joins(x, y) or is_spoke(hub, nodes[..done], x, y))
-      }
-    }
-
-    if node == hub { continue }
-    add_uniquely(edit adjacent[node], hub)
-    adjacent[hub].push(node)
-  }
-
-  sort_uniquely(edit adjacent[hub])
-  Graph { adjacent }
-}
-
-pub fn without_edges(graph: Graph, edges: [(Int, Int)]) -> Graph {
-  proved require every (a, b) in edges { graph.joins(a, b) }
-  claim result.drops_edges(graph, edges)
-  claim never panics
-
-  cut = Graph(graph.node_count(), edges) catch _ { panic("each edge joins two nodes") }
-  adjacent = List.filled_by(graph.node_count(), node => {
-    without_nodes(graph.adjacent[node], cut.adjacent[node])
-  })
-
-  Graph { adjacent }
-}
-
 pub fn check_edge(node_count: Size, a: Int, b: Int) fails BadEdge {
   if not (0 <= a < node_count and 0 <= b < node_count) { fail :unknown_node(a, b) }
 
@@ -170,14 +133,4 @@ pub proof fn edges_decide_the_graph(this: Graph, that: Graph) {
   } by {
     same_members_sorted(this.adjacent[node], that.adjacent[node], (a, b) => a < b)
   }
-}
-
-// The claims are written in terms of these, and of those in definitions.stet.
-
-pub spec fn Graph.has_node(self, node: Int) -> Bool { 0 <= node < @adjacent.size }
-
-pub spec fn Graph.joins(self, a: Int, b: Int) -> Bool {
-  claim if result { @has_node(a) and @has_node(b) and a != b }
-
-  @has_node(a) and @adjacent[a].has(b)
 }

@@ -1,5 +1,7 @@
 // Sets of nodes that are kept as lists in rising order, as neighbors and cliques are.
 
+part definitions/lists
+
 pub fn sort_uniquely(edit nodes: List<Int>) {
   claim is_rising(nodes) and has_same_nodes(nodes, old nodes)
 
@@ -59,14 +61,4 @@ pub spec fn has_same_nodes(these: [Int], those: [Int]) -> Bool {
 
 pub spec fn is_place_of(nodes: [Int], node: Int, found: Int?) -> Bool {
   if found is some(at) { 0 <= at < nodes.size and nodes[at] == node } else { not nodes.has(node) }
-}
-
-pub spec fn is_subset(these: [Int], those: [Int]) -> Bool {
-  every node in these { those.has(node) }
-}
-
-pub spec fn is_rising(nodes: [Int]) -> Bool {
-  every j in 0..nodes.size {
-    every i in 0..j { nodes[i] < nodes[j] }
-  }
 }

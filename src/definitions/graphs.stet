@@ -1,6 +1,20 @@
-// The terms of graph theory that the package's claims use. They're never compiled.
+// The terms of graph theory in which the package makes its promises. This folder has the terms that
+// a user has to trust, and none that only inner steps use. They're never compiled.
 
 part of graphs
+
+pub spec fn Graph.has_node(self, node: Int) -> Bool { 0 <= node < @adjacent.size }
+
+pub spec fn Graph.joins(self, a: Int, b: Int) -> Bool {
+  claim if result { @has_node(a) and @has_node(b) and a != b }
+
+  @has_node(a) and @adjacent[a].has(b)
+}
+
+pub spec fn Graph.has_distinct_nodes(self, nodes: [Int]) -> Bool {
+  (every node in nodes { @has_node(node) })
+    and every j in 0..nodes.size, i in 0..j { nodes[i] != nodes[j] }
+}
 
 // A hole is a loop of at least four different nodes with no edge across it, so two of its nodes are
 // joined just when they're next to each other.
@@ -114,42 +128,5 @@ pub spec fn Graph.adds_edges(self, smaller: Graph, edges: [(Int, Int)]) -> Bool 
 pub spec fn Graph.is_chordal_only_with(self, a: Int, b: Int) -> Bool {
   every smaller: Graph {
     if @adds_edge(smaller, a, b) and not smaller.joins(a, b) { not smaller.is_chordal() }
-  }
-}
-
-pub spec fn Graph.has_distinct_nodes(self, nodes: [Int]) -> Bool {
-  (every node in nodes { @has_node(node) })
-    and every j in 0..nodes.size, i in 0..j { nodes[i] != nodes[j] }
-}
-
-// This graph is the larger one without these edges, and is otherwise the same.
-pub spec fn Graph.drops_edges(self, larger: Graph, edges: [(Int, Int)]) -> Bool {
-  @node_count() == larger.node_count() and every a: Int, b: Int {
-    @joins(a, b) == (larger.joins(a, b) and not edges.has((a, b)) and not edges.has((b, a)))
-  }
-}
-
-// This graph has these edges, and without them it's a completion of the smaller one.
-pub spec fn Graph.can_shed(self, smaller: Graph, edges: [(Int, Int)]) -> Bool {
-  (every (a, b) in edges { @joins(a, b) }) and every thinner: Graph {
-    if thinner.drops_edges(self, edges) { thinner.completes(smaller) }
-  }
-}
-
-// This graph is the smaller one with the hub joined to these nodes, and is otherwise the same.
-pub spec fn Graph.adds_hub(self, smaller: Graph, hub: Int, nodes: [Int]) -> Bool {
-  @node_count() == smaller.node_count() and every a: Int, b: Int {
-    @joins(a, b) == (smaller.joins(a, b) or is_spoke(hub, nodes, a, b))
-  }
-}
-
-pub spec fn is_spoke(hub: Int, nodes: [Int], a: Int, b: Int) -> Bool {
-  a != b and ((a == hub and nodes.has(b)) or (b == hub and nodes.has(a)))
-}
-
-// With the hub joined to these nodes, this graph is chordal.
-pub spec fn Graph.can_join(self, hub: Int, nodes: [Int]) -> Bool {
-  every larger: Graph {
-    if larger.adds_hub(self, hub, nodes) { larger.is_chordal() }
   }
 }
