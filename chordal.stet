@@ -19,9 +19,10 @@ part src/lemmas/unsafe_edges
 import ./src/elimination { Elimination }
 import ./src/graphs { lower_first }
 import ./src/holes { Corner }
-import ./src/lex_bfs { Order }
+import ./src/lex_bfs { is_lexicographic, ties }
 import ./src/min_degree
 import ./src/order_fill { OrderFill }
+import ./src/orders { Order }
 import ./src/rising_lists { is_rising, is_subset }
 import ./src/thinning
 

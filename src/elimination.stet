@@ -6,8 +6,8 @@
 
 import ./covers { Cover }
 import ./graphs { Graph }
-import ./lex_bfs { Order }
 import ./node_sets { NodeSet }
+import ./orders { Order }
 import ./rising_lists { is_rising, sort_uniquely }
 
 pub type Elimination {

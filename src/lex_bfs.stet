@@ -8,67 +8,26 @@
 part lemmas/lex_bfs
 
 import ./graphs { Graph }
-
-// The nodes in some order. `ranks[node]` is where a node stands in `nodes`.
-pub type Order { pub readonly nodes: List<Int>, pub readonly ranks: List<Int> }
-  claim @ranks.size == @nodes.size
-  claim every rank, node in @nodes { 0 <= node < @ranks.size and @ranks[node] == rank }
-  claim every node, rank in @ranks { 0 <= rank < @nodes.size and @nodes[rank] == node }
-
-// For claims, which can then ask about any number.
-pub spec fn Order.rank(self, node: Int) -> Int {
-  if 0 <= node < @ranks.size { @ranks[node] } else { -1 }
-}
+import ./orders { Order }
 
 // Whether two nodes have the same neighbors among those that rank below `limit`.
-pub spec fn Order.ties(self, graph: Graph, a: Int, b: Int, limit: Int) -> Bool {
-  every node in 0..@ranks.size {
-    if @ranks[node] < limit { graph.joins(node, a) == graph.joins(node, b) }
+pub spec fn ties(graph: Graph, order: Order, a: Int, b: Int, limit: Int) -> Bool {
+  every node in 0..order.ranks.size {
+    if order.ranks[node] < limit { graph.joins(node, a) == graph.joins(node, b) }
   }
 }
 
 // The first node to tell two later ones apart, by being joined to just one, is joined to the
 // earlier of them. This says so only where that first node ranks below `visited`.
-pub spec fn Order.is_lexicographic(self, graph: Graph, visited: Int) -> Bool {
-  every node in 0..@ranks.size, early in 0..@ranks.size, late in 0..@ranks.size {
-    if @ranks[node] < visited
-        and @ranks[node] < @ranks[early] < @ranks[late]
+pub spec fn is_lexicographic(graph: Graph, order: Order, visited: Int) -> Bool {
+  every node in 0..order.ranks.size, early in 0..order.ranks.size, late in 0..order.ranks.size {
+    if order.ranks[node] < visited
+        and order.ranks[node] < order.ranks[early] < order.ranks[late]
         and graph.joins(node, late)
-        and @ties(graph, early, late, @ranks[node]) {
+        and ties(graph, order, early, late, order.ranks[node]) {
       graph.joins(node, early)
     }
   }
-}
-
-// Each node's later neighbors are a clique.
-pub spec fn Order.is_perfect(self, graph: Graph) -> Bool {
-  @nodes.size == graph.node_count() and every node: Int, a: Int, b: Int {
-    if a != b and graph.joins_both(node, a, b) and @rank(node) < min(@rank(a), @rank(b)) {
-      graph.joins(a, b)
-    }
-  }
-}
-
-pub fn Order.new(node_count: Size) -> Order {
-  claim result.nodes.size == node_count
-
-  Order { nodes: List.filled_by(node_count, i => i), ranks: List.filled_by(node_count, i => i) }
-}
-
-// Gives a node a new rank, and gives its old one to the node that was there.
-pub fn Order.move(edit self, node: Int, rank: Int) {
-  claim @nodes.size == old @nodes.size
-
-  displaced = @nodes[rank]
-  @nodes.swap(rank, @ranks[node])
-  @ranks.swap(node, displaced)
-}
-
-pub fn Order.reversed(self) -> Order {
-  claim result.nodes.size == @nodes.size
-  claim every node in 0..@nodes.size { result.ranks[node] == @nodes.size - 1 - @ranks[node] }
-
-  Order { nodes: @nodes.reversed(), ranks: @ranks.map(rank => @nodes.size - 1 - rank) }
 }
 
 // The waiting nodes whose ranks are in `start..end`. If the visit of rank `split_by` has taken
@@ -101,7 +60,7 @@ type Search { order: Order, group_of: List<Int>, groups: Groups }
 // Returns the nodes in the order that the search visits them, starting from node 0.
 pub fn search(graph: Graph) -> Order {
   claim result.nodes.size == graph.node_count()
-  claim result.is_lexicographic(graph, graph.node_count())
+  claim is_lexicographic(graph, result, graph.node_count())
   claim never panics
   claim terminates
 
@@ -114,7 +73,7 @@ pub fn search(graph: Graph) -> Order {
 
   for visit in 0..node_count {
     // Nodes share a group just when they're tied, and each broken tie went to the right node.
-    invariant state.groups_are_ties(graph, visit) and state.order.is_lexicographic(graph, visit)
+    invariant state.groups_are_ties(graph, visit) and is_lexicographic(graph, state.order, visit)
 
     spec before = state
     state.visit_next(graph, visit)

@@ -3,7 +3,7 @@ import ../tests/samples { each_small_graph, random_graph }
 
 // The textbook rule: label each node with its visited neighbors, and visit one whose label is
 // greatest. An earlier neighbor adds a greater number.
-fn is_lexicographic(graph: Graph, nodes: [Int]) -> Bool {
+fn follows_the_textbook(graph: Graph, nodes: [Int]) -> Bool {
   if nodes.sorted() != List.filled_by(graph.node_count(), i => i) { return false }
 
   var labels = List.filled(nodes.size, List<Int>())
@@ -18,15 +18,15 @@ fn is_lexicographic(graph: Graph, nodes: [Int]) -> Bool {
 test "the search breaks a tie that a plain breadth-first search wouldn't" {
   graph = Graph(4, [(0, 1), (0, 2), (0, 3), (1, 3)])
   expect search(graph).nodes == [0, 1, 3, 2]
-  expect not is_lexicographic(graph, [0, 1, 2, 3])
+  expect not follows_the_textbook(graph, [0, 1, 2, 3])
 }
 
 test "the search follows the textbook rule on every small graph" {
-  each_small_graph(6, graph => { expect is_lexicographic(graph, search(graph).nodes) })
+  each_small_graph(6, graph => { expect follows_the_textbook(graph, search(graph).nodes) })
 }
 
 test "the search follows the textbook rule on larger graphs" (seed: u32) {
   var rng = random.new(seed)
   graph = random_graph(edit rng, 40)
-  expect is_lexicographic(graph, search(graph).nodes)
+  expect follows_the_textbook(graph, search(graph).nodes)
 }

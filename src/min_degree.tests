@@ -1,7 +1,7 @@
 import random
 import ../tests/model { fill_of_order, is_clique }
 import ../tests/samples { edges_of, graph_of, random_order, random_sparse_graph }
-import ./lex_bfs { Order }
+import ./orders { Order }
 
 test "the node that goes next is the lowest of those with the fewest neighbors" (seed: u32) {
   var rng = random.new(seed)

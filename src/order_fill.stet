@@ -8,7 +8,7 @@
 part lemmas/order_fill
 
 import ./graphs { Graph }
-import ./lex_bfs { Order }
+import ./orders { Order }
 import ./subtrees { Subtrees, lies_under }
 
 // The tree's nodes are ranks in the order. `spots[node]` is where the node's neighbors lie on the

@@ -6,8 +6,8 @@
 
 import ./covers { Cover }
 import ./graphs { Graph }
-import ./lex_bfs { Order }
 import ./node_sets { NodeSet }
+import ./orders { Order }
 import ./rising_lists { is_subset }
 
 // A clique's exit is the first of its nodes that isn't yet known to be at home there. So the exit's

@@ -8,7 +8,7 @@ part lemmas/thinning, lemmas/first_cliques, lemmas/splits
 
 import ./covers { Cover }
 import ./graphs { Graph }
-import ./lex_bfs { Order }
+import ./orders { Order }
 import ./rising_lists { is_rising, is_subset, without_nodes }
 import ./screening { Screen, is_needed }
 import ./tallies { Tally }

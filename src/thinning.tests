@@ -1,6 +1,7 @@
 import chordal { recognize }
 import random
 import ../tests/samples { edges_of, graph_of, random_chordal_graph }
+import ./lex_bfs
 
 fn waste_of(graph: Graph, chordal: Graph) -> List<(Int, Int)> {
   edges = waste(graph, chordal, lex_bfs.search(chordal).reversed())

@@ -38,7 +38,7 @@ spec fn Search.shares_group(self, a: Int, b: Int) -> Bool {
 spec fn Search.groups_are_ties(self, graph: Graph, visited: Int) -> Bool {
   every a in 0..@order.ranks.size, b in 0..@order.ranks.size {
     if @is_waiting(a, visited) and @is_waiting(b, visited) {
-      @shares_group(a, b) == @order.ties(graph, a, b, visited)
+      @shares_group(a, b) == ties(graph, @order, a, b, visited)
     }
   }
 }
@@ -165,7 +165,7 @@ proof fn visit_keeps_ties(graph: Graph, before: Search, after: Search, visit: In
 
 proof fn visit_keeps_order(graph: Graph, before: Search, after: Search, visit: Int) {
   require 0 <= visit < before.order.nodes.size == graph.node_count()
-  require before.groups_are_ties(graph, visit), before.order.is_lexicographic(graph, visit)
+  require before.groups_are_ties(graph, visit), is_lexicographic(graph, before.order, visit)
   require after.refines(before, visit, graph.neighbors(before.order.nodes[visit]))
-  claim after.order.is_lexicographic(graph, visit + 1)
+  claim is_lexicographic(graph, after.order, visit + 1)
 }

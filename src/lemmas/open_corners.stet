@@ -11,7 +11,7 @@ spec fn is_in_order(order: Order, corner: Corner) -> Bool {
 }
 
 proof fn has_a_bypass(graph: Graph, order: Order, corner: Corner) {
-  require order.nodes.size == graph.node_count(), order.is_lexicographic(graph, graph.node_count())
+  require order.nodes.size == graph.node_count(), is_lexicographic(graph, order, graph.node_count())
   require corner.is_in(graph), is_in_order(order, corner)
   claim any walk: List<Int> { corner.is_bypassed_by(graph, walk) }
 
@@ -23,7 +23,7 @@ proof fn has_a_bypass(graph: Graph, order: Order, corner: Corner) {
 spec fn bypass(graph: Graph, order: Order, corner: Corner) -> [Int] {
   opaque
 
-  require order.nodes.size == graph.node_count(), order.is_lexicographic(graph, graph.node_count())
+  require order.nodes.size == graph.node_count(), is_lexicographic(graph, order, graph.node_count())
   require graph.joins(corner.right, corner.node), is_in_order(order, corner)
   decreases order.rank(corner.right)
 
@@ -41,12 +41,12 @@ spec fn bypass(graph: Graph, order: Order, corner: Corner) -> [Int] {
 spec fn first_to_tell_apart(graph: Graph, order: Order, a: Int, b: Int, limit: Int) -> Int {
   opaque
 
-  require 0 <= limit <= order.nodes.size, not order.ties(graph, a, b, limit)
+  require 0 <= limit <= order.nodes.size, not ties(graph, order, a, b, limit)
   decreases limit
 
   claim 0 <= order.rank(result) < limit and graph.joins(result, a) != graph.joins(result, b)
-  claim order.ties(graph, a, b, order.rank(result))
+  claim ties(graph, order, a, b, order.rank(result))
 
-  if order.ties(graph, a, b, limit - 1) { return order.nodes[limit - 1] }
+  if ties(graph, order, a, b, limit - 1) { return order.nodes[limit - 1] }
   first_to_tell_apart(graph, order, a, b, limit - 1)
 }
