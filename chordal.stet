@@ -22,8 +22,10 @@ import ./src/holes { Corner }
 import ./src/lex_bfs { is_lexicographic, ties }
 import ./src/min_degree
 import ./src/order_fill { OrderFill }
-import ./src/orders { Order }
-import ./src/rising_lists { is_rising, is_subset }
+import ./src/orders {
+  Order, are_earlier_neighbors, earlier_neighbors, is_latest, latest, latest_place,
+}
+import ./src/rising_lists { is_rising, is_subset, with_node }
 import ./src/thinning
 
 pub type Graph = graphs.Graph

@@ -111,7 +111,7 @@ fn Structure.refill(self, graph: Graph, hub: Int, nodes: [Int]) -> Refill {
   :chordal(joined) =
     recognize(graphs.with_hub(@graph, hub, nodes)) else panic("the hub's edges cross every hole")
 
-  waste = thinning.waste(graph, joined.graph, joined.order.reversed())
+  waste = thinning.waste(graph, joined.graph, joined.order)
   lost = waste.count(((a, b)) => @graph.has_edge(a, b))
   added = nodes.count(node => node != hub and not @graph.has_edge(hub, node))
   Refill { cost: (lost, added - (waste.size - lost)), joined: joined.graph, waste }

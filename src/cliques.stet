@@ -71,9 +71,7 @@ fn Structure.own_clique(self, owner: Int) -> List<Int> {
   claim result.size == @forest.earlier[owner].size + 1
   claim every node: Int { result.has(node) == @is_in_own_clique(owner, node) }
 
-  var clique = @forest.earlier[owner]
-  clique.insert(clique.partition_point(node => node < owner), owner)
-  clique
+  with_node(@forest.earlier[owner], owner)
 }
 
 // A node's earlier neighbors are all in its parent's own clique. If they're the whole of it, then

@@ -95,7 +95,7 @@ fn without_waste(graph: Graph, elimination: Elimination) -> Completion {
   claim terminates
 
   filled = elimination.filled_graph()
-  waste = thinning.waste(graph, filled, elimination.order)
+  waste = thinning.waste(graph, filled, elimination.perfect_order())
   completion_from(graph, graphs.without_edges(filled, waste))
 }
 

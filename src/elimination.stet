@@ -158,7 +158,7 @@ pub fn Elimination.eliminate(edit self, node: Int) {
 pub fn Elimination.filled_graph(self) -> Graph {
   proved require @done == @rows.size
   claim every a: Int, b: Int { result.joins(a, b) == @joins(a, b) }
-  claim @order.is_perfect(result)
+  claim @perfect_order().is_perfect(result)
   claim never panics
 
   var edges = List<(Int, Int)>()
@@ -170,6 +170,9 @@ pub fn Elimination.filled_graph(self) -> Graph {
 
   Graph(@rows.size, edges) catch _ { panic("each edge joins two nodes") }
 }
+
+// The neighbors that a node had when it went are a clique, and in this order they come before it.
+pub fn Elimination.perfect_order(self) -> Order { @order.reversed() }
 
 proof fn replaces_cliques(before: Cover, dropped: Cover, after: Cover, node: Int, row: [Int]) {
   require dropped.cliques.size == before.cliques.size, after.cliques == dropped.cliques + [row]

@@ -16,6 +16,17 @@ pub fn add_uniquely(edit nodes: List<Int>, node: Int) {
   sort_uniquely(edit nodes)
 }
 
+pub fn with_node(take nodes: List<Int>, node: Int) -> List<Int> {
+  proved require is_rising(nodes), not nodes.has(node)
+  claim is_rising(result) and result.size == (old nodes).size + 1
+  claim every other: Int {
+    result.has(other) == (other == node or (old nodes).has(other))
+  }
+
+  nodes.insert(nodes.partition_point(other => other < node), node)
+  nodes
+}
+
 // Returns the node's place in the list.
 pub fn find_sorted(nodes: [Int], node: Int) -> Int? {
   proved require is_rising(nodes)

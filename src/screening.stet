@@ -1,8 +1,10 @@
-// Clears most nodes of waste as a chordal graph's cliques are found, in a perfect order. That takes
-// far less than counting what each node shares with the others, since it looks at few cliques.
+// Clears most nodes of waste as a chordal graph's cliques are found, from the last node of a
+// perfect order back. That takes far less than counting what each node shares with the others,
+// since it looks at few cliques.
 //
-// The cliques form a tree. A node's own clique, of itself and its later neighbors, lies within one
-// that we call its home. If any other has an edge of those, then so does one just below the home.
+// The cliques form a tree. A node's own clique, of itself and its earlier neighbors, lies within
+// one that we call its home. If any other has an edge of those, then so does one just below the
+// home.
 
 import ./covers { Cover }
 import ./graphs { Graph }
@@ -10,8 +12,8 @@ import ./node_sets { NodeSet }
 import ./orders { Order }
 import ./rising_lists { is_subset }
 
-// A clique's exit is the first of its nodes that isn't yet known to be at home there. So the exit's
-// home is the clique above. These only say where to look, and no claim depends on them.
+// A clique's exit is the latest of its nodes that isn't yet known to be at home there. So the
+// exit's home is the clique above. These only say where to look, and no claim depends on them.
 pub type Screen { pub readonly homes: List<Int?>, exits: List<Int>, seen: NodeSet }
   claim @homes.size == @seen.is_member.size and every node in @exits { 0 <= node < @homes.size }
 
@@ -22,7 +24,7 @@ pub fn Screen.new(node_count: Size) -> Screen {
 }
 
 // Returns whether each edge from the node to the rest of its own clique is the graph's, or is in a
-// second clique. The nodes have to come in order, or it may miss that they are.
+// second clique. The nodes have to come latest first, or it may miss that they are.
 pub fn Screen.clears(
   edit self,
   graph: Graph,
@@ -44,8 +46,7 @@ pub fn Screen.clears(
 
   @homes[node] = home
   @exits.grow_to(cover.cliques.size, node)
-  @exits[home] =
-    own.min_by(other => if other == node { order.nodes.size } else { order.ranks[other] }) else node
+  @exits[home] = own.max_by(other => if other == node { -1 } else { order.ranks[other] }) else node
 
   @seen.clear()
   @seen.add(node)

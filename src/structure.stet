@@ -2,7 +2,7 @@
 
 part of chordal
 
-// A chordal graph, with an order of its nodes in which each node's earlier neighbors form a clique.
+// A chordal graph, with a perfect order of its nodes: each one's earlier neighbors form a clique.
 // Only `recognize` makes one.
 pub type Structure { pub readonly graph: Graph, order: Order, forest: Forest, jumps: List<Int> }
   claim @forest.describes(@graph, @order)
@@ -20,20 +20,6 @@ fn Forest.new(graph: Graph, order: Order) -> Forest {
 
   earlier = List.filled_by(graph.node_count(), node => earlier_neighbors(graph, order, node))
   Forest { earlier, parents: earlier.map(row => latest(order, row)) }
-}
-
-fn earlier_neighbors(graph: Graph, order: Order, node: Int) -> List<Int> {
-  require 0 <= node < graph.node_count() == order.nodes.size
-  claim are_earlier_neighbors(graph, order, node, result)
-
-  graph.neighbors(node).filter(other => order.ranks[other] < order.ranks[node])
-}
-
-fn latest(order: Order, nodes: [Int]) -> Int? {
-  proved require every node in nodes { 0 <= node < order.ranks.size }
-  claim is_latest(order, nodes, result)
-
-  nodes.max_by(node => order.ranks[node])
 }
 
 // Returns the first node whose earlier neighbors aren't a clique, with two of them that aren't
@@ -66,7 +52,7 @@ fn find_open_corner(graph: Graph, order: Order, forest: Forest) -> Corner? {
   none
 }
 
-// Returns a perfect elimination order: each node's neighbors that come after it form a clique.
+// Returns the perfect order reversed, so that each node's later neighbors form a clique.
 // Eliminating the variables of a sparse symmetric system in this order fills in no new entries.
 pub fn Structure.elimination_order(self) -> List<Int> {
   claim result.size == @graph.node_count()
@@ -92,23 +78,6 @@ spec fn Forest.describes(self, graph: Graph, order: Order) -> Bool {
     and every node in 0..size { is_latest(order, @earlier[node], @parents[node]) }
 }
 
-spec fn are_earlier_neighbors(graph: Graph, order: Order, node: Int, nodes: [Int]) -> Bool {
-  is_rising(nodes)
-    and (every other in nodes {
-      graph.joins(node, other) and order.rank(other) < order.rank(node)
-    })
-    and every other: Int {
-      if graph.joins(node, other) and order.rank(other) < order.rank(node) { nodes.has(other) }
-    }
-}
-
-spec fn is_latest(order: Order, nodes: [Int], found: Int?) -> Bool {
-  match found {
-    some(last) => nodes.has(last) and every node in nodes { order.rank(node) <= order.rank(last) }
-    none => nodes.size == 0
-  }
-}
-
 proof fn has_no_hole(structure: Structure) {
   claim structure.graph.is_chordal()
 
@@ -117,27 +86,8 @@ proof fn has_no_hole(structure: Structure) {
   }
 }
 
-// The latest node of a loop has both of its neighbors on the loop before it, so they're joined.
 proof fn is_no_hole(structure: Structure, nodes: [Int]) {
   claim not structure.graph.is_hole(nodes)
 
-  if structure.graph.is_hole(nodes) {
-    at = latest_place(structure.order, nodes)
-    before = nodes[if at == 0 { nodes.size - 1 } else { at - 1 }]
-    after = nodes[if at == nodes.size - 1 { 0 } else { at + 1 }]
-
-    // This is an edge across the loop.
-    prove before != after and structure.graph.joins(before, after)
-  }
-}
-
-spec fn latest_place(order: Order, nodes: [Int]) -> Int {
-  require nodes.size > 0
-  claim 0 <= result < nodes.size
-  claim every node in nodes { order.rank(node) <= order.rank(nodes[result]) }
-
-  last = nodes.size - 1
-  if last == 0 { return 0 }
-  best = latest_place(order, nodes[..last])
-  if order.rank(nodes[best]) < order.rank(nodes[last]) { last } else { best }
+  structure.order.leaves_no_hole(structure.graph, nodes)
 }

@@ -8,8 +8,8 @@ part lemmas/thinning, lemmas/first_cliques, lemmas/splits
 
 import ./covers { Cover }
 import ./graphs { Graph }
-import ./orders { Order }
-import ./rising_lists { is_rising, is_subset, without_nodes }
+import ./orders { Order, earlier_neighbors, latest_place }
+import ./rising_lists { is_rising, is_subset, with_node, without_nodes }
 import ./screening { Screen, is_needed }
 import ./tallies { Tally }
 
@@ -17,7 +17,7 @@ import ./tallies { Tally }
 const nearby_count = 8
 
 // Returns the edges to take out of a chordal graph, so that it has only as much fill as the smaller
-// graph needs.
+// graph needs. The order has to be a perfect one.
 pub fn waste(graph: Graph, chordal: Graph, order: Order) -> List<(Int, Int)> {
   proved require order.is_perfect(chordal), chordal.extends(graph)
   claim chordal.can_shed(graph, result)
@@ -45,7 +45,7 @@ pub fn waste(graph: Graph, chordal: Graph, order: Order) -> List<(Int, Int)> {
   state.lost
 }
 
-// Returns the maximal cliques, and the earlier end of each edge that's wasted so far.
+// Returns the maximal cliques, and the later end of each edge that's wasted so far.
 fn cliques_and_suspects(graph: Graph, chordal: Graph, order: Order) -> (Cover, List<Int>) {
   proved require order.is_perfect(chordal), graph.node_count() == chordal.node_count()
   claim is_chordal_cover(result.0) and is_graph_of(chordal, result.0)
@@ -58,16 +58,16 @@ fn cliques_and_suspects(graph: Graph, chordal: Graph, order: Order) -> (Cover, L
   claim terminates
 
   var cover = Cover(graph.node_count()), screen = Screen(graph.node_count()), suspects = List<Int>()
-  for rank, node in order.nodes {
-    // No earlier clique lies within this one, since each has a node that comes earlier.
-    invariant has_no_nesting(cover) and covers_first_nodes(cover, chordal, order, rank)
+  for rank, node in reverse order.nodes {
+    // No clique so far lies within this one, since each has a node that comes later.
+    invariant has_no_nesting(cover) and covers_nodes_from(cover, chordal, order, rank)
     invariant every a: Int, b: Int {
-      if order.rank(a) < min(rank, order.rank(b)) and chordal.joins(a, b) {
+      if order.rank(a) >= rank and order.rank(a) > order.rank(b) and chordal.joins(a, b) {
         suspects.has(a) or is_needed(graph, cover, a, b)
       }
     }
 
-    clique = own_clique(chordal, order, node)
+    clique = with_node(earlier_neighbors(chordal, order, node), node)
     spec before = cover
     home = cover.holder(clique) else cover.cliques.size
     if home == cover.cliques.size { cover.add(clique) }
@@ -79,21 +79,6 @@ fn cliques_and_suspects(graph: Graph, chordal: Graph, order: Order) -> (Cover, L
   proof own_cliques_make_a_chordal_cover(cover, chordal, order)
   prove every a: Int, b: Int { cover.shared(a, b) == cover.shared(b, a) }
   (cover, suspects)
-}
-
-// A node's own clique has itself and its later neighbors.
-fn own_clique(chordal: Graph, order: Order, node: Int) -> List<Int> {
-  proved require 0 <= node < chordal.node_count() == order.nodes.size
-  claim is_rising(result)
-  claim every other: Int {
-    result.has(other) == is_in_own_clique(chordal, order, node, other)
-  }
-
-  claim never panics
-
-  var clique = chordal.neighbors(node).filter(other => order.ranks[other] > order.ranks[node])
-  clique.insert(clique.partition_point(other => other < node), node)
-  clique
 }
 
 // The edges that were taken out are `lost`. The tally is of the latest suspect to be checked.

@@ -4,7 +4,7 @@ import ../tests/samples { edges_of, graph_of, random_chordal_graph }
 import ./lex_bfs
 
 fn waste_of(graph: Graph, chordal: Graph) -> List<(Int, Int)> {
-  edges = waste(graph, chordal, lex_bfs.search(chordal).reversed())
+  edges = waste(graph, chordal, lex_bfs.search(chordal))
   edges.map(((a, b)) => (min(a, b), max(a, b))).sorted()
 }
 
@@ -30,14 +30,14 @@ test "without its waste a graph is chordal, and needs all of its fill" (seed: u3
 }
 
 // It's proved that no waste is missed, but suspecting too many would only be slow.
-test "the first suspects are just the earlier ends of the wasted edges" (seed: u32) {
+test "the first suspects are just the later ends of the wasted edges" (seed: u32) {
   var rng = random.new(seed)
   chordal = random_chordal_graph(edit rng, 16)
   graph = graph_of(16, edges_of(chordal).filter(_ => rng.below(4) > 0))
-  order = lex_bfs.search(chordal).reversed()
+  order = lex_bfs.search(chordal)
   (cover, suspects) = cliques_and_suspects(graph, chordal, order)
-  expect suspects == order.nodes.filter(node => own_clique(chordal, order, node).any(other => {
-    other != node
+  expect suspects == order.nodes.reversed().filter(node => chordal.neighbors(node).any(other => {
+    order.ranks[other] < order.ranks[node]
       and not graph.has_edge(node, other)
       and cover.cliques.count(clique => clique.has(node) and clique.has(other)) == 1
   }))

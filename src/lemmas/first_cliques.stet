@@ -1,10 +1,10 @@
-// Why a graph with a perfect order is chordal, and its maximal cliques are among its nodes' own.
-// It's because the first node of a clique or a loop has all its neighbors there in its own clique.
+// Why the maximal cliques of a graph with a perfect order are among its nodes' own. It's because
+// any clique lies within its latest node's own.
 
 part of thinning
 
 spec fn is_in_own_clique(chordal: Graph, order: Order, node: Int, other: Int) -> Bool {
-  other == node or (chordal.joins(node, other) and order.rank(node) < order.rank(other))
+  other == node or (chordal.joins(node, other) and order.rank(other) < order.rank(node))
 }
 
 spec fn holds_own_clique(cover: Cover, chordal: Graph, order: Order, node: Int) -> Bool {
@@ -15,13 +15,13 @@ spec fn holds_own_clique(cover: Cover, chordal: Graph, order: Order, node: Int) 
   }
 }
 
-spec fn covers_first_nodes(cover: Cover, chordal: Graph, order: Order, count: Int) -> Bool {
+spec fn covers_nodes_from(cover: Cover, chordal: Graph, order: Order, from: Int) -> Bool {
   cover.ids_at.size == chordal.node_count()
     and (every node in 0..chordal.node_count() {
-      if order.rank(node) < count { holds_own_clique(cover, chordal, order, node) }
+      if order.rank(node) >= from { holds_own_clique(cover, chordal, order, node) }
     })
     and (every clique in cover.cliques {
-      any node in clique { order.rank(node) < count }
+      any node in clique { order.rank(node) >= from }
     })
     and every a: Int, b: Int {
       if a != b and cover.links(a, b) { chordal.joins(a, b) }
@@ -65,10 +65,10 @@ proof fn covers_next_node(
     clique.has(other) == is_in_own_clique(chordal, order, node, other)
   }
 
-  require has_no_nesting(before), covers_first_nodes(before, chordal, order, rank)
+  require has_no_nesting(before), covers_nodes_from(before, chordal, order, rank + 1)
   require takes_in(cover, before, clique)
 
-  claim has_no_nesting(cover) and covers_first_nodes(cover, chordal, order, rank + 1)
+  claim has_no_nesting(cover) and covers_nodes_from(cover, chordal, order, rank)
 
   prove every inner in before.cliques { not is_subset(inner, clique) }
   taking_in(cover, before, clique)
@@ -77,7 +77,7 @@ proof fn covers_next_node(
 
 proof fn own_cliques_make_a_chordal_cover(cover: Cover, chordal: Graph, order: Order) {
   require order.is_perfect(chordal), has_no_nesting(cover)
-  require covers_first_nodes(cover, chordal, order, chordal.node_count())
+  require covers_nodes_from(cover, chordal, order, 0)
   claim is_chordal_cover(cover) and is_graph_of(chordal, cover)
 
   prove every nodes: Nodes {
@@ -87,48 +87,20 @@ proof fn own_cliques_make_a_chordal_cover(cover: Cover, chordal: Graph, order: O
   }
 
   prove every nodes: Nodes { not is_hole(cover, nodes.items) } by {
-    order_leaves_no_hole(cover, chordal, order, nodes.items)
+    order.leaves_no_hole(chordal, nodes.items)
   }
 }
 
 proof fn an_own_clique_holds(cover: Cover, chordal: Graph, order: Order, nodes: [Int]) {
   require order.nodes.size == chordal.node_count(), is_clique(cover, nodes)
-  require covers_first_nodes(cover, chordal, order, chordal.node_count())
+  require covers_nodes_from(cover, chordal, order, 0)
   claim cover.holds(nodes)
 
-  first = nodes[first_place(order, nodes)]
+  owner = nodes[latest_place(order, nodes)]
   prove every node in nodes { chordal.has_node(node) } by { prove cover.links(node, node) }
-  prove every node in nodes { is_in_own_clique(chordal, order, first, node) } by {
-    prove cover.links(first, node) and (node == first or chordal.joins(first, node))
+  prove every node in nodes { is_in_own_clique(chordal, order, owner, node) } by {
+    prove cover.links(owner, node) and (node == owner or chordal.joins(owner, node))
   }
 
-  prove holds_own_clique(cover, chordal, order, first)
-}
-
-proof fn order_leaves_no_hole(cover: Cover, chordal: Graph, order: Order, nodes: [Int]) {
-  require order.is_perfect(chordal), is_graph_of(chordal, cover)
-  claim not is_hole(cover, nodes)
-
-  if is_hole(cover, nodes) {
-    at = first_place(order, nodes)
-    before = nodes[if at == 0 { nodes.size - 1 } else { at - 1 }]
-    after = nodes[if at == nodes.size - 1 { 0 } else { at + 1 }]
-    prove chordal.joins(nodes[at], before) and chordal.joins(nodes[at], after)
-
-    // This is an edge across the loop.
-    prove before != after and chordal.joins(before, after)
-  }
-}
-
-spec fn first_place(order: Order, nodes: [Int]) -> Int {
-  opaque
-
-  require nodes.size > 0
-  claim 0 <= result < nodes.size
-  claim every node in nodes { order.rank(nodes[result]) <= order.rank(node) }
-
-  last = nodes.size - 1
-  if last == 0 { return 0 }
-  best = first_place(order, nodes[..last])
-  if order.rank(nodes[last]) < order.rank(nodes[best]) { last } else { best }
+  prove holds_own_clique(cover, chordal, order, owner)
 }
