@@ -2,8 +2,6 @@
 
 part of thinning
 
-spec fn Suspects.has(self, node: Int) -> Bool { 0 <= node < @is_waiting.size and @is_waiting[node] }
-
 spec fn Thinning.is_sound(self, graph: Graph) -> Bool {
   graph.node_count() == @cover.ids_at.size == @tally.counts.size == @suspects.is_waiting.size
     and @tally.matches(@cover)
