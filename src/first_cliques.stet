@@ -15,7 +15,7 @@ fn cliques_and_suspects(graph: Graph, chordal: Graph, order: Order) -> (Cover, L
   claim terminates
 
   var cover = Cover(graph.node_count()), screen = Screen(graph.node_count())
-  var suspects = List<Int>()
+  var seen = NodeSet(graph.node_count()), suspects = List<Int>()
   for rank, node in reverse order.nodes {
     // No clique so far lies within this one, since each has a node that comes later.
     invariant has_no_nesting(cover) and covers_nodes_from(cover, chordal, order, rank)
@@ -25,13 +25,14 @@ fn cliques_and_suspects(graph: Graph, chordal: Graph, order: Order) -> (Cover, L
       }
     }
 
-    clique = with_node(earlier_neighbors(chordal, order, node), node)
+    own = with_node(earlier_neighbors(chordal, order, node), node)
     spec before = cover
-    home = cover.holder(clique) else cover.cliques.size
-    if home == cover.cliques.size { cover.add(clique) }
-    proof covers_next_node(before, cover, chordal, order, rank, clique)
+    home = cover.holder(own) else cover.cliques.size
+    if home == cover.cliques.size { cover.add(own) }
+    proof covers_next_node(before, cover, chordal, order, rank, own)
     prove every a: Int, b: Int { cover.shared(a, b) >= before.shared(a, b) }
-    if not screen.clears(graph, order, cover, node, clique, home) { suspects.push(node) }
+    screen.record_home(order, cover, node, own, home)
+    if not screen.is_clear(graph, cover, node, own, home, edit seen) { suspects.push(node) }
   }
 
   proof own_cliques_make_a_chordal_cover(cover, chordal, order)

@@ -12,31 +12,46 @@ import ./node_sets { NodeSet }
 import ./orders { Order }
 import ./rising_lists { is_subset }
 
-// A clique's exit is the latest of its nodes that isn't yet known to be at home there. So the
-// exit's home is the clique above. These only say where to look, and no claim depends on them.
-pub type Screen { pub readonly homes: List<Int?>, exits: List<Int>, seen: NodeSet }
-  claim @homes.size == @seen.is_member.size and every node in @exits { 0 <= node < @homes.size }
+// `homes[node]` is a clique, once the node has been recorded. `exits[id]` is the latest of that
+// clique's nodes that isn't yet known to be at home there, so the exit's home is the clique above.
+// These only say where to look, and no claim depends on them.
+pub type Screen { pub readonly homes: List<Int?>, pub readonly exits: List<Int> }
+  claim every node in @exits { 0 <= node < @homes.size }
 
 pub fn Screen.new(node_count: Size) -> Screen {
   claim result.homes.size == node_count
 
-  Screen { homes: List.filled(node_count, none), exits: [], seen: NodeSet(node_count) }
+  Screen { homes: List.filled(node_count, none), exits: [] }
 }
 
-// Returns whether each edge from the node to the rest of its own clique is the graph's, or is in a
-// second clique. The nodes have to come latest first, or it may miss that they are.
-pub fn Screen.clears(
-  edit self,
+// Notes where a node is at home. The nodes have to come latest first, or `is_clear` may miss some
+// that are clear.
+pub fn Screen.record_home(edit self, order: Order, cover: Cover, node: Int, own: [Int], home: Int) {
+  proved require 0 <= node < @homes.size == order.nodes.size, 0 <= home < cover.cliques.size
+  proved require every other in own { 0 <= other < @homes.size }
+  claim @homes.size == old @homes.size and @exits.size >= cover.cliques.size
+  claim never panics
+
+  @homes[node] = home
+  @exits.grow_to(cover.cliques.size, node)
+  @exits[home] = own.max_by(other => if other == node { -1 } else { order.ranks[other] }) else node
+}
+
+// Whether each edge from the node to the rest of its own clique is the graph's, or is in a second
+// clique. `seen` is only room to work in, and what it held before makes no difference.
+pub fn Screen.is_clear(
+  self,
   graph: Graph,
-  order: Order,
   cover: Cover,
   node: Int,
   own: [Int],
   home: Int,
+  edit seen: NodeSet,
 ) -> Bool {
-  proved require @homes.size == graph.node_count() == order.nodes.size == cover.ids_at.size
+  proved require @homes.size == graph.node_count() == seen.is_member.size == cover.ids_at.size
+  proved require @exits.size >= cover.cliques.size
   proved require 0 <= home < cover.cliques.size, own.has(node), is_subset(own, cover.cliques[home])
-  claim @homes.size == old @homes.size
+  claim seen.is_member.size == (old seen).is_member.size
   claim if result {
     every other in own { is_needed(graph, cover, node, other) }
   }
@@ -44,18 +59,14 @@ pub fn Screen.clears(
   claim never panics
   claim terminates
 
-  @homes[node] = home
-  @exits.grow_to(cover.cliques.size, node)
-  @exits[home] = own.max_by(other => if other == node { -1 } else { order.ranks[other] }) else node
-
-  @seen.clear()
-  @seen.add(node)
-  @seen.add_all(graph.neighbors(node))
-  var done = @seen.skip_members(own, 0)
+  seen.clear()
+  seen.add(node)
+  seen.add_all(graph.neighbors(node))
+  var done = seen.skip_members(own, 0)
   for id in reverse cover.ids_at[node] {
-    invariant every other in own[..done] { @seen.nodes.has(other) }
+    invariant every other in own[..done] { seen.nodes.has(other) }
     invariant every other in own {
-      if @seen.nodes.has(other) { is_needed(graph, cover, node, other) }
+      if seen.nodes.has(other) { is_needed(graph, cover, node, other) }
     }
 
     if done == own.size { break }
@@ -68,8 +79,8 @@ pub fn Screen.clears(
       cover.shares_twice(home, id, node, other)
     }
 
-    @seen.add_all(cover.cliques[id])
-    done = @seen.skip_members(own, done)
+    seen.add_all(cover.cliques[id])
+    done = seen.skip_members(own, done)
   }
 
   done == own.size

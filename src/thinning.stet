@@ -9,6 +9,7 @@ part lemmas/thinning, lemmas/first_cliques, lemmas/splits
 
 import ./covers { Cover }
 import ./graphs { Graph }
+import ./node_sets { NodeSet }
 import ./orders { Order, earlier_neighbors, latest_place }
 import ./rising_lists { is_rising, is_subset, with_node, without_nodes }
 import ./screening { Screen, is_needed }
