@@ -49,6 +49,18 @@ pub fn Cover.add(edit self, clique: [Int]) {
   @cliques.push(clique)
 }
 
+// Returns a clique that has all of these nodes, or else adds them as a new one and returns none.
+pub fn Cover.take_in(edit self, nodes: [Int]) -> Int? {
+  proved require nodes.size > 0, is_rising(nodes), every node in nodes { 0 <= node < @ids_at.size }
+  claim takes_in(self, old self, nodes) and (result is none) != (old self).holds(nodes)
+  claim if result is some(id) { 0 <= id < @cliques.size and is_subset(nodes, @cliques[id]) }
+  claim never panics
+
+  holder = @holder(nodes)
+  if holder is none { @add(nodes) }
+  holder
+}
+
 pub fn Cover.drop(edit self, id: Int) {
   proved require 0 <= id < @cliques.size
   claim @ids_at == old @ids_at and @cliques == (old @cliques).with_item_at(id, [])
@@ -123,6 +135,13 @@ fn first_lacked(clique: [Int], nodes: [Int], from: Int, to: Int) -> Int? {
 
 pub spec fn Cover.holds(self, nodes: [Int]) -> Bool {
   any clique in @cliques { is_subset(nodes, clique) }
+}
+
+// The cover gains the clique, unless it holds it already.
+pub spec fn takes_in(cover: Cover, before: Cover, clique: [Int]) -> Bool {
+  cover.ids_at.size == before.ids_at.size
+    and cover.cliques
+      == if before.holds(clique) { before.cliques } else { before.cliques + [clique] }
 }
 
 // Whether some clique has both nodes, which may be the same.

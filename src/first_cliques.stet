@@ -27,8 +27,7 @@ fn cliques_and_suspects(graph: Graph, chordal: Graph, order: Order) -> (Cover, L
 
     own = with_node(earlier_neighbors(chordal, order, node), node)
     spec before = cover
-    home = cover.holder(own) else cover.cliques.size
-    if home == cover.cliques.size { cover.add(own) }
+    home = cover.take_in(own) else (cover.cliques.size - 1)
     proof covers_next_node(before, cover, chordal, order, rank, own)
     prove every a: Int, b: Int { cover.shared(a, b) >= before.shared(a, b) }
     screen.record_home(order, cover, node, own, home)

@@ -5,89 +5,29 @@ part of thinning
 // Cliques that overlap most tend to be close in a node's list. We look this far on each side.
 const nearby_count = 8
 
-// Takes a node's wasted edges out of one clique. If what's left of its edges there lies within
-// another clique, it returns that one.
-fn Thinning.split(edit self, graph: Graph, node: Int, id: Int) -> Int? {
-  proved require @is_checking(graph, node), is_at(@cover, node, id)
-  claim @is_checking(graph, node) and @follows(old self)
-  claim makes_progress(graph, @cover, old @cover, node, id)
-  claim if result is some(next) {
-    is_at(@cover, node, next) and weight(@cover) < weight(old @cover)
+// What a clique becomes. The `node_half` is the node with the members that it stays joined to, and
+// the `other_half` is all but the node. The `far_ends` are those of the edges that go.
+data Split { id: Int, node: Int, node_half: List<Int>, other_half: List<Int>, far_ends: List<Int> }
+
+// Returns none if the node has no wasted edge in this clique.
+fn Thinning.plan_split(self, graph: Graph, node: Int, id: Int) -> Split? {
+  proved require @tally.describes(@cover, node), is_at(@cover, node, id)
+  claim (result is not none) == has_waste(graph, @cover, node, id)
+  claim if result is some(split) {
+    split.id == id
+      and split.node == node
+      and split.fits(graph, @cover)
+      and is_rising(split.node_half)
+      and is_rising(split.other_half)
   }
 
   claim never panics
 
-  spec before = self
-  clique = copy @cover.cliques[id]
-  kept = @without_wasted(graph, node, clique)
-  if kept.size == clique.size { return none }
-  others = clique.filter(other => other != node)
-  ends = without_nodes(others, kept)
-  spec cut = Cut { id, node, kept, others }
-  prove cut.fits(graph, @cover)
-
-  @tally.add(clique, -1)
-  @cover.drop(id)
-  spec dropped = @cover
-  wider = @cover.holder(others)
-  if wider is none { @cover.add(others) }
-  spec halfway = @cover
-  holder = @cover.holder(kept)
-  if holder is none {
-    @tally.add(kept, 1)
-    @cover.add(kept)
-  }
-
-  proof cut_keeps_all(graph, cut, before.cover, dropped, halfway, @cover)
-  @lost.append(ends.map(end => (node, end)))
-  prove every a: Int, b: Int {
-    @lost.has((a, b)) == (before.lost.has((a, b)) or (a == node and ends.has(b)))
-  }
-
-  if wider is some(outer) {
-    proof cut_frees_only_at_its_ends(graph, cut, before.cover, dropped, halfway, @cover, ends)
-    @suspects.add_all(@cover, fewest_suspects(@cover, outer, others, ends))
-  }
-
-  prove every a: Int, b: Int {
-    if wastes(graph, @cover, a, b) { @suspects.has(a) or @suspects.has(b) }
-  } by {
-    cut_changes_counts(cut, before.cover, dropped, halfway, @cover, a, b)
-  }
-
-  prove every other, count in @tally.counts { count == @cover.shared(node, other) } by {
-    cut_changes_counts(cut, before.cover, dropped, halfway, @cover, node, other)
-  }
-
-  holder
-}
-
-// These nodes are now in one clique fewer, but no edge is wasted that's in `outer` and in a second
-// clique. So it's enough to suspect those that a second one lacks. The split's other half lacks
-// just the `ends` of the edges that went. A clique near `outer` may lack fewer, and then a few
-// nodes shed many edges at once, where many would have shed them one at a time.
-fn fewest_suspects(cover: Cover, outer: Int, nodes: [Int], take ends: List<Int>) -> List<Int> {
-  proved require 0 <= outer < cover.cliques.size, is_subset(nodes, cover.cliques[outer])
-  proved require is_rising(nodes),
-    ends.size > 0,
-    is_subset(ends, nodes),
-    is_shared_away_from(cover, nodes, ends)
-  claim is_subset(result, nodes) and is_shared_away_from(cover, nodes, result)
-  claim never panics
-
-  ids = cover.ids_at[ends[0]]
-  at = ids.partition_point(id => id < outer)
-  var fewest = ends
-  for id in ids[max(at - nearby_count, 0)..min(at + 1 + nearby_count, ids.size)] {
-    // Any one of these lists would do.
-    invariant is_subset(fewest, nodes) and is_shared_away_from(cover, nodes, fewest)
-
-    if id == outer or fewest.size == 1 { continue }
-    lacked = without_nodes(nodes, cover.cliques[id])
-    if lacked.size < fewest.size { fewest = lacked }
-  }
-
-  fewest
+  clique = @cover.cliques[id]
+  node_half = @without_wasted(graph, node, clique)
+  if node_half.size == clique.size { return none }
+  other_half = clique.filter(other => other != node)
+  Split { id, node, far_ends: without_nodes(other_half, node_half), node_half, other_half }
 }
 
 fn Thinning.without_wasted(self, graph: Graph, node: Int, clique: [Int]) -> List<Int> {
@@ -102,4 +42,80 @@ fn Thinning.without_wasted(self, graph: Graph, node: Int, clique: [Int]) -> List
   claim never panics
 
   clique.filter(other => not @is_wasted(graph, node, other))
+}
+
+// Takes a node's wasted edges out of one clique. A half that lies within another clique isn't kept,
+// and that clique is its holder. Returns the node's half's holder, where more may now be wasted.
+fn Thinning.split_clique(edit self, graph: Graph, node: Int, id: Int) -> Int? {
+  proved require @is_checking(graph, node), is_at(@cover, node, id)
+  claim @is_checking(graph, node) and @follows(old self)
+  claim makes_progress(graph, @cover, old @cover, node, id)
+  claim if result is some(next) {
+    is_at(@cover, node, next) and weight(@cover) < weight(old @cover)
+  }
+
+  claim never panics
+
+  spec before = self
+  split = try @plan_split(graph, node, id)
+  spec planned = split
+
+  @tally.add(@cover.cliques[id], -1)
+  @cover.drop(id)
+  spec dropped = @cover
+  other_holder = @cover.take_in(split.other_half)
+  spec halfway = @cover
+  node_holder = @cover.take_in(split.node_half)
+  if node_holder is none { @tally.add(split.node_half, 1) }
+  proof split_keeps_all(graph, split, before.cover, dropped, halfway, @cover)
+
+  @lost.append(split.far_ends.map(end => (node, end)))
+  prove every a: Int, b: Int {
+    @lost.has((a, b)) == (before.lost.has((a, b)) or (a == node and split.far_ends.has(b)))
+  }
+
+  if other_holder is some(holder) {
+    proof split_frees_only_at_its_ends(graph, split, before.cover, dropped, halfway, @cover)
+    @suspects.add_all(@cover, fewest_suspects(@cover, holder, split.other_half, split.far_ends))
+  }
+
+  prove every a: Int, b: Int {
+    if wastes(graph, @cover, a, b) { @suspects.has(a) or @suspects.has(b) }
+  } by {
+    split_changes_counts(planned, before.cover, dropped, halfway, @cover, a, b)
+  }
+
+  prove every other, count in @tally.counts { count == @cover.shared(node, other) } by {
+    split_changes_counts(planned, before.cover, dropped, halfway, @cover, node, other)
+  }
+
+  node_holder
+}
+
+// A half that wasn't kept is in one clique fewer, but no edge is wasted that's in its holder and in
+// a second clique. So it's enough to suspect those of its nodes that a second one lacks. The node's
+// half lacks just the far ends. A clique near the holder may lack fewer, and then a few nodes shed
+// many edges at once, where many would have shed them one at a time.
+fn fewest_suspects(cover: Cover, holder: Int, half: [Int], take far_ends: List<Int>) -> List<Int> {
+  proved require 0 <= holder < cover.cliques.size, is_subset(half, cover.cliques[holder])
+  proved require is_rising(half),
+    far_ends.size > 0,
+    is_subset(far_ends, half),
+    is_shared_away_from(cover, half, far_ends)
+  claim is_subset(result, half) and is_shared_away_from(cover, half, result)
+  claim never panics
+
+  ids = cover.ids_at[far_ends[0]]
+  at = ids.partition_point(id => id < holder)
+  var fewest = far_ends
+  for id in ids[max(at - nearby_count, 0)..min(at + 1 + nearby_count, ids.size)] {
+    // Any one of these lists would do.
+    invariant is_subset(fewest, half) and is_shared_away_from(cover, half, fewest)
+
+    if id == holder or fewest.size == 1 { continue }
+    lacked = without_nodes(half, cover.cliques[id])
+    if lacked.size < fewest.size { fewest = lacked }
+  }
+
+  fewest
 }

@@ -7,7 +7,7 @@
 part first_cliques, splits
 part lemmas/thinning, lemmas/first_cliques, lemmas/splits
 
-import ./covers { Cover }
+import ./covers { Cover, takes_in }
 import ./graphs { Graph }
 import ./node_sets { NodeSet }
 import ./orders { Order, earlier_neighbors, latest_place }
@@ -122,7 +122,7 @@ fn Thinning.follow_waste(edit self, graph: Graph, node: Int, first: Int) {
     invariant weight(@cover) < weight(old @cover) or (id == first and identical(@cover, old @cover))
     decreases weight(@cover)
 
-    id = @split(graph, node, id) else return
+    id = @split_clique(graph, node, id) else return
   }
 }
 

@@ -28,13 +28,6 @@ spec fn covers_nodes_from(cover: Cover, chordal: Graph, order: Order, from: Int)
     }
 }
 
-// The cover gains the clique, unless it holds it already.
-spec fn takes_in(cover: Cover, before: Cover, clique: [Int]) -> Bool {
-  cover.ids_at.size == before.ids_at.size
-    and cover.cliques
-      == if before.holds(clique) { before.cliques } else { before.cliques + [clique] }
-}
-
 proof fn taking_in(cover: Cover, before: Cover, clique: [Int]) {
   require takes_in(cover, before, clique)
   claim cover.holds(clique)

@@ -2,72 +2,74 @@
 
 part of thinning
 
-// A clique's two halves: the node with the members that it stays joined to, and all but the node.
-data Cut { id: Int, node: Int, kept: List<Int>, others: List<Int> }
-
-spec fn Cut.fits(self, graph: Graph, cover: Cover) -> Bool {
+spec fn Split.fits(self, graph: Graph, cover: Cover) -> Bool {
   if not 0 <= @id < cover.cliques.size { return false }
   clique = cover.cliques[@id]
   clique.has(@node)
-    and @kept.size < clique.size
-    and @others.size < clique.size
-    and (every other: Int { @others.has(other) == (clique.has(other) and other != @node) })
+    and @node_half.size < clique.size
+    and @other_half.size < clique.size
     and (every other: Int {
-      @kept.has(other) == (clique.has(other) and not wastes(graph, cover, @node, other))
+      @other_half.has(other) == (clique.has(other) and other != @node)
     })
-    and any other in @others { not @kept.has(other) }
+    and (every other: Int {
+      @node_half.has(other) == (clique.has(other) and not wastes(graph, cover, @node, other))
+    })
+    and (every other: Int {
+      @far_ends.has(other) == (@other_half.has(other) and not @node_half.has(other))
+    })
+    and any other in @other_half { not @node_half.has(other) }
 }
 
-spec fn Cut.removes(self, a: Int, b: Int) -> Bool {
-  (a == @node and @others.has(b) and not @kept.has(b))
-    or (b == @node and @others.has(a) and not @kept.has(a))
+spec fn Split.removes(self, a: Int, b: Int) -> Bool {
+  (a == @node and @other_half.has(b) and not @node_half.has(b))
+    or (b == @node and @other_half.has(a) and not @node_half.has(a))
 }
 
-spec fn Cut.is_made(self, before: Cover, dropped: Cover, halfway: Cover, after: Cover) -> Bool {
+spec fn Split.is_made(self, before: Cover, dropped: Cover, halfway: Cover, after: Cover) -> Bool {
   0 <= @id < before.cliques.size
     and dropped.cliques == before.cliques.with_item_at(@id, [])
-    and takes_in(halfway, dropped, @others)
-    and takes_in(after, halfway, @kept)
+    and takes_in(halfway, dropped, @other_half)
+    and takes_in(after, halfway, @node_half)
 }
 
-spec fn Cut.leaves(self, before: Cover, after: Cover) -> Bool {
+spec fn Split.leaves(self, before: Cover, after: Cover) -> Bool {
   every a: Int, b: Int {
     after.links(a, b) == (before.links(a, b) and not @removes(a, b))
   }
 }
 
-proof fn cut_keeps_all(
+proof fn split_keeps_all(
   graph: Graph,
-  cut: Cut,
+  split: Split,
   before: Cover,
   dropped: Cover,
   halfway: Cover,
   after: Cover,
 ) {
-  require cut.fits(graph, before), cut.is_made(before, dropped, halfway, after)
+  require split.fits(graph, before), split.is_made(before, dropped, halfway, after)
   require is_chordal_cover(before), covers_graph(before, graph)
   require after.ids_at.size == before.ids_at.size
   claim is_chordal_cover(after) and covers_graph(after, graph)
-  claim cut.leaves(before, after) and thins(after, before) and weight(after) < weight(before)
+  claim split.leaves(before, after) and thins(after, before) and weight(after) < weight(before)
 
   prove has_no_nesting(before) and has_every_clique(before) and has_no_hole(before)
 
-  cut_removes_edges(graph, cut, before, dropped, halfway, after)
-  cut_makes_no_nesting(graph, cut, before, dropped, halfway, after)
-  cut_loses_weight(graph, cut, before, dropped, halfway, after)
+  split_removes_edges(graph, split, before, dropped, halfway, after)
+  split_makes_no_nesting(graph, split, before, dropped, halfway, after)
+  split_loses_weight(graph, split, before, dropped, halfway, after)
   prove every nodes: Nodes {
     if is_clique(after, nodes.items) { after.holds(nodes.items) }
   } by {
-    cut_keeps_a_clique(graph, cut, before, dropped, halfway, after, nodes.items)
+    split_keeps_a_clique(graph, split, before, dropped, halfway, after, nodes.items)
   }
 
   prove every nodes: Nodes { not is_hole(after, nodes.items) } by {
-    cut_makes_no_hole(graph, cut, before, after, nodes.items)
+    split_makes_no_hole(graph, split, before, after, nodes.items)
   }
 }
 
-proof fn cut_changes_counts(
-  cut: Cut,
+proof fn split_changes_counts(
+  split: Split,
   before: Cover,
   dropped: Cover,
   halfway: Cover,
@@ -75,42 +77,43 @@ proof fn cut_changes_counts(
   a: Int,
   b: Int,
 ) {
-  require cut.is_made(before, dropped, halfway, after)
+  require split.is_made(before, dropped, halfway, after)
   claim dropped.shared(a, b)
-    == before.shared(a, b) - Int(before.cliques[cut.id].has(a) and before.cliques[cut.id].has(b))
+    == before.shared(a, b)
+      - Int(before.cliques[split.id].has(a) and before.cliques[split.id].has(b))
   claim halfway.shared(a, b)
-    == dropped.shared(a, b)
-      + Int(cut.others.has(a) and cut.others.has(b) and not dropped.holds(cut.others))
+    == dropped.shared(a, b) + Int(
+      split.other_half.has(a) and split.other_half.has(b) and not dropped.holds(split.other_half)
+    )
   claim after.shared(a, b)
-    == halfway.shared(a, b)
-      + Int(cut.kept.has(a) and cut.kept.has(b) and not halfway.holds(cut.kept))
+    == halfway.shared(a, b) + Int(
+      split.node_half.has(a) and split.node_half.has(b) and not halfway.holds(split.node_half)
+    )
 }
 
 // No one clique holds both halves, so any two nodes that are in both still share two cliques.
-proof fn cut_frees_only_at_its_ends(
+proof fn split_frees_only_at_its_ends(
   graph: Graph,
-  cut: Cut,
+  split: Split,
   before: Cover,
   dropped: Cover,
   halfway: Cover,
   after: Cover,
-  ends: [Int],
 ) {
-  require cut.fits(graph, before), cut.is_made(before, dropped, halfway, after)
-  require every node in cut.others { cut.kept.has(node) or ends.has(node) }
-  claim is_shared_away_from(after, cut.others, ends)
+  require split.fits(graph, before), split.is_made(before, dropped, halfway, after)
+  claim is_shared_away_from(after, split.other_half, split.far_ends)
 
-  cut_removes_edges(graph, cut, before, dropped, halfway, after)
-  taking_in(halfway, dropped, cut.others)
-  taking_in(after, halfway, cut.kept)
-  if after.cliques.find_where(clique => is_subset(cut.others, clique)) is some(this) {
-    if after.cliques.find_where(clique => is_subset(cut.kept, clique)) is some(that) {
-      prove every node in cut.others {
-        if this == that { after.links(cut.node, node) }
+  split_removes_edges(graph, split, before, dropped, halfway, after)
+  taking_in(halfway, dropped, split.other_half)
+  taking_in(after, halfway, split.node_half)
+  if after.cliques.find_where(clique => is_subset(split.other_half, clique)) is some(this) {
+    if after.cliques.find_where(clique => is_subset(split.node_half, clique)) is some(that) {
+      prove every node in split.other_half {
+        if this == that { after.links(split.node, node) }
       }
 
-      prove every a in cut.others, b in cut.others {
-        ends.has(a) or ends.has(b) or after.shared(a, b) > 1
+      prove every a in split.other_half, b in split.other_half {
+        split.far_ends.has(a) or split.far_ends.has(b) or after.shared(a, b) > 1
       } by {
         after.shares_twice(this, that, a, b)
       }
@@ -118,107 +121,116 @@ proof fn cut_frees_only_at_its_ends(
   }
 }
 
-// No other clique has an edge that the cut removes.
-proof fn is_only_clique(graph: Graph, cut: Cut, cover: Cover) {
-  require cut.fits(graph, cover)
+// No other clique has an edge that the split removes.
+proof fn is_only_clique(graph: Graph, split: Split, cover: Cover) {
+  require split.fits(graph, cover)
   claim every id, clique in cover.cliques {
     every other in clique {
-      if clique.has(cut.node) and cut.removes(cut.node, other) { id == cut.id }
+      if clique.has(split.node) and split.removes(split.node, other) { id == split.id }
     }
   }
 }
 
-proof fn cut_removes_edges(
+proof fn split_removes_edges(
   graph: Graph,
-  cut: Cut,
+  split: Split,
   before: Cover,
   dropped: Cover,
   halfway: Cover,
   after: Cover,
 ) {
-  require cut.fits(graph, before), cut.is_made(before, dropped, halfway, after)
-  claim cut.leaves(before, after)
+  require split.fits(graph, before), split.is_made(before, dropped, halfway, after)
+  claim split.leaves(before, after)
 
-  is_only_clique(graph, cut, before)
+  is_only_clique(graph, split, before)
   prove every a: Int, b: Int {
     before.links(a, b)
-      == (dropped.links(a, b) or (before.cliques[cut.id].has(a) and before.cliques[cut.id].has(b)))
+      == (dropped.links(a, b)
+        or (before.cliques[split.id].has(a) and before.cliques[split.id].has(b)))
   }
 
   prove every a: Int, b: Int {
-    if dropped.links(a, b) { not cut.removes(a, b) }
+    if dropped.links(a, b) { not split.removes(a, b) }
   }
 
-  taking_in(halfway, dropped, cut.others)
-  taking_in(after, halfway, cut.kept)
+  taking_in(halfway, dropped, split.other_half)
+  taking_in(after, halfway, split.node_half)
 }
 
-proof fn cut_makes_no_nesting(
+proof fn split_makes_no_nesting(
   graph: Graph,
-  cut: Cut,
+  split: Split,
   before: Cover,
   dropped: Cover,
   halfway: Cover,
   after: Cover,
 ) {
-  require cut.fits(graph, before),
-    cut.is_made(before, dropped, halfway, after),
+  require split.fits(graph, before),
+    split.is_made(before, dropped, halfway, after),
     has_no_nesting(before)
   claim has_no_nesting(after)
 }
 
-proof fn cut_loses_weight(
+proof fn split_loses_weight(
   graph: Graph,
-  cut: Cut,
+  split: Split,
   before: Cover,
   dropped: Cover,
   halfway: Cover,
   after: Cover,
 ) {
-  require cut.fits(graph, before), cut.is_made(before, dropped, halfway, after)
+  require split.fits(graph, before), split.is_made(before, dropped, halfway, after)
   claim weight(after) < weight(before)
 
-  size = before.cliques[cut.id].size
-  outweighs_two(cut.kept.size, size)
-  outweighs_two(cut.others.size, size)
+  size = before.cliques[split.id].size
+  outweighs_two(split.node_half.size, size)
+  outweighs_two(split.other_half.size, size)
 }
 
-proof fn cut_keeps_a_clique(
+proof fn split_keeps_a_clique(
   graph: Graph,
-  cut: Cut,
+  split: Split,
   before: Cover,
   dropped: Cover,
   halfway: Cover,
   after: Cover,
   nodes: [Int],
 ) {
-  require cut.fits(graph, before), cut.is_made(before, dropped, halfway, after)
-  require cut.leaves(before, after), has_every_clique(before), is_clique(after, nodes)
+  require split.fits(graph, before), split.is_made(before, dropped, halfway, after)
+  require split.leaves(before, after), has_every_clique(before), is_clique(after, nodes)
   claim after.holds(nodes)
 
   is_held(before, nodes)
-  taking_in(halfway, dropped, cut.others)
-  taking_in(after, halfway, cut.kept)
-  if not is_subset(nodes, before.cliques[cut.id]) {
-    // The clique that held them wasn't cut.
+  taking_in(halfway, dropped, split.other_half)
+  taking_in(after, halfway, split.node_half)
+  if not is_subset(nodes, before.cliques[split.id]) {
+    // The clique that held them wasn't split.
     prove dropped.holds(nodes)
-  } else if nodes.has(cut.node) {
-    prove every other in nodes { cut.kept.has(other) } by { prove after.links(cut.node, other) }
+  } else if nodes.has(split.node) {
+    prove every other in nodes { split.node_half.has(other) } by {
+      prove after.links(split.node, other)
+    }
   } else {
-    prove is_subset(nodes, cut.others)
+    prove is_subset(nodes, split.other_half)
     prove halfway.holds(nodes)
   }
 }
 
-// A new hole passes through the cut's node, so we can start it there.
-proof fn cut_makes_no_hole(graph: Graph, cut: Cut, before: Cover, after: Cover, nodes: [Int]) {
-  require cut.fits(graph, before), cut.leaves(before, after)
+// A new hole passes through the split's node, so we can start it there.
+proof fn split_makes_no_hole(
+  graph: Graph,
+  split: Split,
+  before: Cover,
+  after: Cover,
+  nodes: [Int],
+) {
+  require split.fits(graph, before), split.leaves(before, after)
   require has_every_clique(before), has_no_hole(before)
   claim not is_hole(after, nodes)
 
   if is_hole(after, nodes) {
-    if nodes.find(cut.node) is some(at) {
-      no_hole_starts_at_the_cut(graph, cut, before, after, turned(after, nodes, at))
+    if nodes.find(split.node) is some(at) {
+      no_hole_starts_at_the_split(graph, split, before, after, turned(after, nodes, at))
     } else {
       is_no_hole(before, nodes)
     }
@@ -243,16 +255,16 @@ spec fn turned(cover: Cover, nodes: [Int], by_count: Int) -> [Int] {
 // The node was joined to the whole loop. So a removed edge made a triangle with the loop's nodes on
 // each side of its far end. Both were then in the edge's only clique, and are joined across the
 // loop.
-proof fn no_hole_starts_at_the_cut(
+proof fn no_hole_starts_at_the_split(
   graph: Graph,
-  cut: Cut,
+  split: Split,
   before: Cover,
   after: Cover,
   nodes: [Int],
 ) {
-  require cut.fits(graph, before), cut.leaves(before, after)
+  require split.fits(graph, before), split.leaves(before, after)
   require has_every_clique(before), has_no_hole(before)
-  require nodes.size > 0, nodes[0] == cut.node
+  require nodes.size > 0, nodes[0] == split.node
   claim not is_hole(after, nodes)
 
   if is_hole(after, nodes) {
@@ -260,10 +272,10 @@ proof fn no_hole_starts_at_the_cut(
     joins_along(before, nodes, 1, 2)
     joins_along(before, nodes, 2, 3)
 
-    // The loop has no edge across it now, so the cut took this one.
-    prove cut.removes(nodes[0], nodes[2])
-    is_in_cut_clique(graph, cut, before, nodes[2], nodes[1])
-    is_in_cut_clique(graph, cut, before, nodes[2], nodes[3])  // This is the other side.
+    // The loop has no edge across it now, so the split took this one.
+    prove split.removes(nodes[0], nodes[2])
+    is_in_split_clique(graph, split, before, nodes[2], nodes[1])
+    is_in_split_clique(graph, split, before, nodes[2], nodes[3])  // This is the other side.
     prove before.links(nodes[1], nodes[3])
   }
 }
@@ -297,11 +309,11 @@ proof fn joins_along(cover: Cover, nodes: [Int], from: Int, to: Int) {
   }
 }
 
-proof fn is_in_cut_clique(graph: Graph, cut: Cut, cover: Cover, far: Int, third: Int) {
-  require cut.fits(graph, cover), has_every_clique(cover), cut.removes(cut.node, far)
-  require cover.links(cut.node, third), cover.links(far, third)
-  claim cover.cliques[cut.id].has(third)
+proof fn is_in_split_clique(graph: Graph, split: Split, cover: Cover, far: Int, third: Int) {
+  require split.fits(graph, cover), has_every_clique(cover), split.removes(split.node, far)
+  require cover.links(split.node, third), cover.links(far, third)
+  claim cover.cliques[split.id].has(third)
 
-  is_only_clique(graph, cut, cover)
-  is_held(cover, [cut.node, far, third])
+  is_only_clique(graph, split, cover)
+  is_held(cover, [split.node, far, third])
 }
