@@ -13,13 +13,13 @@ fn Structure.nodes_between(self, a: Int, b: Int) -> List<Int> {
   claim never panics
   claim terminates
 
-  var gaps = @count_gaps(), is_left = List.filled(@graph.node_count(), true)
-  var ready = @graph.nodes().filter(node => gaps.counts[node] == 0)
+  var corners = @count_corners(), is_left = List.filled(@graph.node_count(), true)
+  var ready = @graph.nodes().filter(node => corners.counts[node] == 0)
   while ready.pop() is some(node) {
     invariant is_left.size == @graph.node_count() and is_left[a] and is_left[b]
     invariant every other in ready { @graph.has_node(other) }
     invariant has_every_new_hole(@graph, is_left)
-    invariant gaps.is_within(is_left.size, 2 * is_left.size - is_left.count(left => left))
+    invariant corners.is_within(is_left.size, 2 * is_left.size - is_left.count(left => left))
     decreases (is_left.count(left => left), ready.size)
 
     if node == a or node == b or not is_left[node] { continue }
@@ -29,8 +29,8 @@ fn Structure.nodes_between(self, a: Int, b: Int) -> List<Int> {
     if not @is_clique(row) { continue }
     proof peeling_keeps_holes(@graph, is_left, node, row)
     is_left[node] = false
-    gaps.detach(row)
-    ready.append(row.filter(other => gaps.counts[other] == 0))
+    corners.detach(row)
+    ready.append(row.filter(other => corners.counts[other] == 0))
   }
 
   between = @graph.nodes().filter(node => is_left[node])
@@ -53,30 +53,31 @@ fn Structure.is_clique(self, nodes: [Int]) -> Bool {
   nodes.all(node => node == last or @graph.has_edge(last, node))
 }
 
-// For each node, how many neighbors it has, and how many pairs of those aren't joined.
-type Gaps { degrees: List<Int>, counts: List<i128> }
+// For each node, how many neighbors it has, and how many corners: pairs of those that aren't
+// joined.
+type CornerCounts { degrees: List<Int>, counts: List<i128> }
 
-fn Structure.count_gaps(self) -> Gaps {
+fn Structure.count_corners(self) -> CornerCounts {
   claim result.is_within(@graph.node_count(), @graph.node_count())
   claim never panics
 
-  var gaps = Gaps {
+  var corners = CornerCounts {
     degrees: @forest.earlier.map(row => row.size),
     counts: List.filled(@graph.node_count(), i128(0)),
   }
 
   for rank, node in @order.nodes {
-    invariant gaps.is_within(@graph.node_count(), rank)
+    invariant corners.is_within(@graph.node_count(), rank)
 
-    gaps.attach(@forest.earlier[node])
+    corners.attach(@forest.earlier[node])
   }
 
-  gaps
+  corners
 }
 
-// Counts a new node whose neighbors are this clique. Each member gains a gap for each neighbor that
-// it has outside the clique.
-fn Gaps.attach(edit self, clique: [Int]) {
+// Counts a new node whose neighbors are this clique. Each member gains a corner for each neighbor
+// that it has outside the clique.
+fn CornerCounts.attach(edit self, clique: [Int]) {
   proved require @can_count(clique)
   claim @moves_from(old self, clique)
   claim never panics
@@ -89,7 +90,7 @@ fn Gaps.attach(edit self, clique: [Int]) {
   }
 }
 
-fn Gaps.detach(edit self, clique: [Int]) {
+fn CornerCounts.detach(edit self, clique: [Int]) {
   proved require @can_count(clique)
   claim @moves_from(old self, clique)
   claim never panics

@@ -78,20 +78,20 @@ proof fn hub_leaves_no_hole(structure: Structure, is_left: [Bool], hub: Int, lef
 const max_size = 1 << 56
 const max_change = 1 << 59
 
-spec fn Gaps.is_within(self, node_count: Int, steps: Int) -> Bool {
+spec fn CornerCounts.is_within(self, node_count: Int, steps: Int) -> Bool {
   node_count == @degrees.size == @counts.size and every node in 0..node_count {
     -steps <= @degrees[node] <= max_size + steps
       and -max_change * steps <= @counts[node] <= max_change * steps
   }
 }
 
-spec fn Gaps.can_count(self, clique: [Int]) -> Bool {
+spec fn CornerCounts.can_count(self, clique: [Int]) -> Bool {
   @is_within(@degrees.size, 2 * max_size)
     and is_rising(clique)
     and every node in clique { 0 <= node < @degrees.size }
 }
 
-spec fn Gaps.moves_from(self, before: Gaps, nodes: [Int]) -> Bool {
+spec fn CornerCounts.moves_from(self, before: CornerCounts, nodes: [Int]) -> Bool {
   @degrees.size == @counts.size == before.degrees.size == before.counts.size
     and every node in 0..@degrees.size {
       if nodes.has(node) {
