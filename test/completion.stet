@@ -2,7 +2,12 @@
 // long.
 
 import chordal { Completion, Graph, complete, complete_in_order, recognize }
-import ./helpers { Edges, band, graph_of, mesh, random_order, renumbered, ring, spokes, timed }
+import ./shapes { Edges, band, graph_of, mesh, random_order, renumbered, ring, spokes }
+import ./timing { timed }
+
+fn numbered_at_random(edges: Edges) -> Graph {
+  graph_of(renumbered(edges, random_order(graph_of(edges).node_count())))
+}
 
 fn own_fill(name: Str, graph: Graph) -> Size { timed(name, () => complete(graph)).fill.size }
 
@@ -16,7 +21,7 @@ fn check(is_right: Bool) {
 
 fn complete_grid(side: Size, max_fill: Size) {
   check(own_fill("grid of {side}", graph_of(mesh(side, 2))) <= max_fill)
-  check(own_fill("grid of {side}, renumbered", renumbered(mesh(side, 2))) <= max_fill)
+  check(own_fill("grid of {side}, renumbered", numbered_at_random(mesh(side, 2))) <= max_fill)
 }
 
 // Row by row, each node after the first row ends up joined to the `side` nodes before it.
@@ -30,10 +35,10 @@ fn complete_grid_by_rows(side: Size) {
 fn complete_every_way(name: Str, edges: Edges, size: Size) {
   graph = graph_of(edges)
   check(own_fill(name, graph) == size)
-  check(own_fill("{name}, renumbered", renumbered(edges)) == size)
+  check(own_fill("{name}, renumbered", numbered_at_random(edges)) == size)
   check(fill_within("{name}, in order", graph, graph.nodes()) == size)
   check(fill_within("{name}, backward", graph, graph.nodes().reversed()) == size)
-  check(fill_within("{name}, in a random order", graph, random_order(graph)) == size)
+  check(fill_within("{name}, in a random order", graph, random_order(graph.node_count())) == size)
 }
 
 // Two hubs have few neighbors left once those between them have gone, and are on a long ring.
@@ -116,22 +121,22 @@ fn main() {
   complete_grid_by_rows(30)
   complete_grid_by_rows(150)
   grid = graph_of(mesh(200, 2))
-  _ = fill_within("grid of 200, in a random order", grid, random_order(grid))
+  _ = fill_within("grid of 200, in a random order", grid, random_order(grid.node_count()))
   _ = own_fill("cube of 25", graph_of(mesh(25, 3)))
 
   length = 100_000
   complete_every_way("ring", ring(0, length), length - 3)
   complete_every_way("wheel", ring(0, length) + spokes(length, length), length - 3)
-  complete_every_way("star with a square", ring(0, 4) + spokes(length, length / 4, gap: 4), 1)
+  complete_every_way("star with a square", ring(0, 4) + spokes(length, length / 4, step: 4), 1)
 
   // Eliminating the path's middle makes waste, each edge of which hides the next.
   squares = ring(0, 4) + ring(length - 4, 4)
   complete_every_way("path between squares", band(length, 1) + squares, 2)
 
-  few_spokes = graph_of(ring(0, length) + spokes(length, length / 10, gap: 10))
+  few_spokes = graph_of(ring(0, length) + spokes(length, length / 10, step: 10))
   _ = own_fill("wheel with few spokes", few_spokes)
   _ = fill_within("wheel with few spokes, backward", few_spokes, few_spokes.nodes().reversed())
   complete_spent_hubs(length)
-  expect_as_quick_as_recognizing(renumbered(band(10_000, 200)))
+  expect_as_quick_as_recognizing(numbered_at_random(band(10_000, 200)))
   add_edges()
 }

@@ -3,9 +3,11 @@
 
 import chordal { Completion, Graph, complete_in_order, recognize }
 import random
-import ./helpers {
-  Edges, breadth_first, by_degree, graph_of, spokes, strip, timed, wrap_columns, wrap_rows,
+import ./shapes {
+  Edges, breadth_first, by_degree, graph_of, renumbered, shuffled_nodes, spokes, strip,
+  wrap_columns, wrap_rows,
 }
+import ./timing { timed }
 
 const max_slowdown = 40
 
@@ -30,8 +32,8 @@ fn draw_mesh(edit rng: random.Rng, shape: Shape) -> Edges {
   if rng.below(2) == 0 { edges.append(wrap_columns(shape.width, shape.rows)) }
   for _ in 0..rng.below(3) { edges.push(draw_edge(edit rng, size)) }
   for hub in size..size + rng.below(2) + Int(shape is :ladder) {
-    gap = shape.width * (1 + rng.below(2))
-    edges.append(spokes(hub, size / gap, gap))
+    step = shape.width * (1 + rng.below(2))
+    edges.append(spokes(hub, size / step, step))
   }
 
   edges
@@ -45,14 +47,8 @@ fn draw_order(edit rng: random.Rng, graph: Graph, sweep: Sweep) -> List<Int> {
     :outward => breadth_first(graph, [start])
     :inward => breadth_first(graph, [start]).reversed()
     :border => breadth_first(graph, by_degree(graph)[..400])
-    :shuffled => draw_numbers(edit rng, graph)
+    :shuffled => shuffled_nodes(edit rng, graph.node_count())
   }
-}
-
-fn draw_numbers(edit rng: random.Rng, graph: Graph) -> List<Int> {
-  var numbers = graph.nodes()
-  rng.shuffle(edit numbers)
-  numbers
 }
 
 // The limit goes by how long this machine now takes, so a slow or a busy one gets longer.
@@ -69,8 +65,13 @@ fn expect_quick(name: Str, work: fn() -> Completion) -> Completion {
 fn try_a_mesh(edit rng: random.Rng, shape: Shape, sweep: Sweep) {
   edges = draw_mesh(edit rng, shape)
   plain = graph_of(edges)
-  numbers = if rng.below(2) == 0 { plain.nodes() } else { draw_numbers(edit rng, plain) }
-  graph = graph_of(edges.map(((a, b)) => (numbers[a], numbers[b])))
+  numbers = if rng.below(2) == 0 {
+    plain.nodes()
+  } else {
+    shuffled_nodes(edit rng, plain.node_count())
+  }
+
+  graph = graph_of(renumbered(edges, numbers))
   order = draw_order(edit rng, plain, sweep).map(node => numbers[node])
   completion = expect_quick("{shape}, {sweep}", () => {
     complete_in_order(graph, order) catch e { panic("{e}") }

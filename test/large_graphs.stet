@@ -3,24 +3,13 @@
 
 import chordal { Graph, recognize }
 import random
-
-// Each node is joined to the `width` nodes before it, so a width of 1 makes a path.
-fn band(node_count: Size, width: Size) -> List<(Int, Int)> {
-  var edges = List<(Int, Int)>()
-  for node in 0..node_count {
-    for other in max(0, node - width)..node { edges.push((other, node)) }
-  }
-
-  edges
-}
+import ./shapes { Edges, band, random_order, renumbered }
 
 // Numbers the nodes at random, so that no shape is helped by the order that it was built in.
-fn shuffled(name: Str, node_count: Size, edges: [(Int, Int)]) -> Graph {
-  var rng = random.new(1), numbers = List.filled_by(node_count, node => node)
-  rng.shuffle(edit numbers)
-  renumbered = edges.map(((a, b)) => (numbers[a], numbers[b]))
+fn build(name: Str, node_count: Size, edges: Edges) -> Graph {
+  given = renumbered(edges, random_order(node_count))
   Console.print("{name}: {node_count.with_commas()} nodes, {edges.size.with_commas()} edges")
-  timed("build", () => Graph(node_count, renumbered) catch e { panic("{e}") })
+  timed("build", () => Graph(node_count, given) catch e { panic("{e}") })
 }
 
 fn timed<T>(name: Str, work: fn() -> T) -> T {
@@ -47,7 +36,7 @@ fn solve(graph: Graph, known: Known) {
 }
 
 fn solve_band(name: Str, node_count: Size, width: Size) {
-  solve(shuffled(name, node_count, band(node_count, width)), Known {
+  solve(build(name, node_count, band(node_count, width)), Known {
     colors: width + 1,
     cliques: node_count - width,
     independent: node_count.ceil_div(width + 1),
@@ -58,7 +47,7 @@ fn solve_band(name: Str, node_count: Size, width: Size) {
 // A path, and a hub that's joined to all of it. Every two nodes have a common neighbor.
 fn solve_fan(path_size: Size) {
   edges = band(path_size, 1) + List.filled_by(path_size, node => (node, path_size))
-  solve(shuffled("fan", path_size + 1, edges), Known {
+  solve(build("fan", path_size + 1, edges), Known {
     colors: 3,
     cliques: path_size - 1,
     independent: path_size.ceil_div(2),
@@ -68,7 +57,7 @@ fn solve_fan(path_size: Size) {
 
 // Every missing edge is safe.
 fn solve_star(leaves: Size) {
-  solve(shuffled("star", leaves + 1, List.filled_by(leaves, leaf => (leaf, leaves))), Known {
+  solve(build("star", leaves + 1, List.filled_by(leaves, leaf => (leaf, leaves))), Known {
     colors: 2,
     cliques: leaves,
     independent: leaves,
@@ -87,7 +76,7 @@ fn solve_halves(leaves: Size) {
 
   var edges = band(20, 19)
   for leaf, half in halves.keys() { edges.append(half.map(member => (member, 20 + leaf))) }
-  solve(shuffled("halves of a clique", 20 + leaves, edges), Known {
+  solve(build("halves of a clique", 20 + leaves, edges), Known {
     colors: 20,
     cliques: leaves + 1,
     independent: leaves,
@@ -109,7 +98,7 @@ fn refuse(graph: Graph) -> Size {
 }
 
 fn refuse_ring(node_count: Size) {
-  graph = shuffled("ring", node_count, band(node_count, 1) + [(0, node_count - 1)])
+  graph = build("ring", node_count, band(node_count, 1) + [(0, node_count - 1)])
   check("nodes in the hole", refuse(graph), node_count)
 }
 
@@ -117,14 +106,14 @@ fn refuse_ring(node_count: Size) {
 fn refuse_torn_band(node_count: Size) {
   middle = node_count / 2
   edges = band(node_count, 2).filter(edge => edge != (middle, middle + 1))
-  check("nodes in the hole", refuse(shuffled("torn band", node_count, edges)), 4)
+  check("nodes in the hole", refuse(build("torn band", node_count, edges)), 4)
 }
 
 // One edge spans the middle tenth of a band, and there are very many ways back to close a hole.
 fn refuse_bridged_band(node_count: Size, width: Size) {
   span = node_count / 10
   bridge = ((node_count - span) / 2, (node_count + span) / 2)
-  size = refuse(shuffled("bridged band", node_count, band(node_count, width) + [bridge]))
+  size = refuse(build("bridged band", node_count, band(node_count, width) + [bridge]))
   if size <= span / width { panic("no way back is as short as {size} nodes") }
 }
 

@@ -2,9 +2,10 @@
 // than its order adds.
 
 import chordal { Completion, Graph, complete_in_order }
-import ./helpers {
-  Edges, breadth_first, by_degree, graph_of, mesh, spokes, strip, timed, wrap_columns, wrap_rows,
+import ./shapes {
+  Edges, breadth_first, by_degree, graph_of, mesh, spokes, strip, wrap_columns, wrap_rows,
 }
+import ./timing { timed }
 
 fn torus(side: Size) -> Edges {
   mesh(side, 2) + wrap_rows(side, side) + wrap_columns(side, side)
@@ -32,7 +33,7 @@ fn grid_by_degree(side: Size, limit: Duration) -> Completion {
 }
 
 fn ladder_with_a_hub(rungs: Size) -> (Graph, List<Int>) {
-  graph = graph_of(strip(2, rungs) + spokes(2 * rungs, rungs, gap: 2))
+  graph = graph_of(strip(2, rungs) + spokes(2 * rungs, rungs, step: 2))
   (graph, breadth_first(graph, [0]).reversed())
 }
 

@@ -2,6 +2,7 @@
 
 import chordal { Graph, Structure, recognize }
 import random
+import ./shapes { renumbered, shuffled_nodes }
 
 const sample_size = 200_000
 
@@ -61,16 +62,14 @@ fn long_lived_variable(temporaries: Size, chain: Size) {
 // The numbers decide where the search starts, and which of a node's neighbors are looked at first.
 type Numbering = as_built | reversed | last_node_first | shuffled
 
-fn new_numbers(edit rng: random.Rng, numbering: Numbering, node_count: Size) -> List<Int> {
-  var numbers = List.filled_by(node_count, node => node)
-  match numbering {
-    :as_built => {}
-    :reversed => numbers.reverse()
-    :last_node_first => numbers = numbers[1..] + [0]
-    :shuffled => rng.shuffle(edit numbers)
+fn Numbering.numbers(self, edit rng: random.Rng, node_count: Size) -> List<Int> {
+  nodes = List.filled_by(node_count, node => node)
+  match self {
+    :as_built => nodes
+    :reversed => nodes.reversed()
+    :last_node_first => nodes[1..] + [0]
+    :shuffled => shuffled_nodes(edit rng, node_count)
   }
-
-  numbers
 }
 
 // A few hubs form a clique, and some of its parts have hundreds of leaves. Each hub is also joined
@@ -102,12 +101,10 @@ fn hubs_with_bands(edit rng: random.Rng, width: Size, numbering: Numbering) {
     node_count += length
   }
 
-  numbers = new_numbers(edit rng, numbering, node_count)
-  renumbered = edges.map(((a, b)) => (numbers[a], numbers[b]))
   expect_quick_answers(
     "{hub_count} bands of width {width}, {numbering.name}",
     node_count,
-    renumbered,
+    renumbered(edges, numbering.numbers(edit rng, node_count)),
   )
 }
 

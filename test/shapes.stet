@@ -1,6 +1,6 @@
-// Large graphs for the scripts to complete, and a way to time that.
+// Large graphs for the scripts to try, and orders of their nodes.
 
-import chordal { Completion, Graph }
+import chordal { Graph }
 import random
 
 pub type Edges = List<(Int, Int)>
@@ -39,11 +39,11 @@ pub fn ring(first: Int, length: Size) -> Edges {
   List.filled_by(length, at => (first + at, first + (at + 1) % length))
 }
 
-pub fn spokes(hub: Int, count: Size, gap: Size = 1) -> Edges {
-  List.filled_by(count, at => (hub, at * gap))
+pub fn spokes(hub: Int, count: Size, step: Size = 1) -> Edges {
+  List.filled_by(count, at => (hub, at * step))
 }
 
-// Each node is joined to the `width` nodes before it.
+// Each node is joined to the `width` nodes before it, so a width of 1 makes a path.
 pub fn band(node_count: Size, width: Size) -> Edges {
   var edges = Edges()
   for node in 0..node_count {
@@ -58,15 +58,21 @@ pub fn graph_of(edges: Edges) -> Graph {
   Graph(highest + 1, edges) catch e { panic("{e}") }
 }
 
-pub fn random_order(graph: Graph) -> List<Int> {
-  var rng = random.new(1), order = graph.nodes()
-  rng.shuffle(edit order)
-  order
+pub fn shuffled_nodes(edit rng: random.Rng, node_count: Size) -> List<Int> {
+  var nodes = List.filled_by(node_count, node => node)
+  rng.shuffle(edit nodes)
+  nodes
 }
 
-pub fn renumbered(edges: Edges) -> Graph {
-  numbers = random_order(graph_of(edges))
-  graph_of(edges.map(((a, b)) => (numbers[a], numbers[b])))
+// It's the same on every call.
+pub fn random_order(node_count: Size) -> List<Int> {
+  var rng = random.new(1)
+  shuffled_nodes(edit rng, node_count)
+}
+
+// Each node becomes `numbers[node]`.
+pub fn renumbered(edges: Edges, numbers: [Int]) -> Edges {
+  edges.map(((a, b)) => (numbers[a], numbers[b]))
 }
 
 // Of nodes with as many neighbors, the lowest comes first.
@@ -84,17 +90,4 @@ pub fn breadth_first(graph: Graph, starts: [Int]) -> List<Int> {
   }
 
   order
-}
-
-// The work gets three tries, in case the machine stalls.
-pub fn timed(name: Str, work: fn() -> Completion, limit: Duration = 10s) -> Completion {
-  for _ in 0..3 {
-    start = Clock.monotonic()
-    completion = work()
-    spent = Clock.monotonic() - start
-    Console.print("{name}: {completion.fill.size.with_commas()} fill edges in {spent.ms()} ms")
-    if spent < limit { return completion }
-  }
-
-  panic("{name} took too long")
 }
