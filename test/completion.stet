@@ -1,89 +1,88 @@
 // Completes large graphs and adds edges to them, and fails if one gets too much fill or takes too
 // long.
 
-import chordal { Completion, Graph, complete, complete_in_order, recognize }
+import chordal { Completion, Graph, complete, complete_in_order }
+import ./checks { add_edge, complete_in_time, expect_at_most, expect_count, in_order }
 import ./shapes { Edges, band, graph_of, mesh, random_order, renumbered, ring, spokes }
-import ./timing { timed }
+import ./timing { expect_quick, time_to_recognize }
+
+const limit = 10s
 
 fn numbered_at_random(edges: Edges) -> Graph {
   graph_of(renumbered(edges, random_order(graph_of(edges).node_count())))
 }
 
-fn own_fill(name: Str, graph: Graph) -> Size { timed(name, () => complete(graph)).fill.size }
-
-fn fill_within(name: Str, graph: Graph, order: [Int]) -> Size {
-  timed(name, () => complete_in_order(graph, order) catch e { panic("{e}") }).fill.size
+fn own_fill(name: Str, graph: Graph) -> Size {
+  complete_in_time(name, limit, () => complete(graph)).fill.size
 }
 
-fn check(is_right: Bool) {
-  if not is_right { panic("the last fill has the wrong size") }
+fn fill_within(name: Str, graph: Graph, order: [Int]) -> Size {
+  in_order(name, graph, order, limit).fill.size
 }
 
 fn complete_grid(side: Size, max_fill: Size) {
-  check(own_fill("grid of {side}", graph_of(mesh(side, 2))) <= max_fill)
-  check(own_fill("grid of {side}, renumbered", numbered_at_random(mesh(side, 2))) <= max_fill)
+  expect_at_most("fill edges", own_fill("grid of {side}", graph_of(mesh(side, 2))), max_fill)
+  fill = own_fill("grid of {side}, renumbered", numbered_at_random(mesh(side, 2)))
+  expect_at_most("fill edges", fill, max_fill)
 }
 
 // Row by row, each node after the first row ends up joined to the `side` nodes before it.
 fn complete_grid_by_rows(side: Size) {
   grid = graph_of(mesh(side, 2))
-  check(fill_within("grid of {side}, row by row", grid, grid.nodes()) < (side - 1).pow(3))
+  fill = fill_within("grid of {side}, row by row", grid, grid.nodes())
+  expect_at_most("fill edges", fill, (side - 1).pow(3) - 1)
 }
 
 // Every minimal fill of these shapes has the same size. A hub is the last node, so the backward
 // order would join every two of its neighbors.
 fn complete_every_way(name: Str, edges: Edges, size: Size) {
   graph = graph_of(edges)
-  check(own_fill(name, graph) == size)
-  check(own_fill("{name}, renumbered", numbered_at_random(edges)) == size)
-  check(fill_within("{name}, in order", graph, graph.nodes()) == size)
-  check(fill_within("{name}, backward", graph, graph.nodes().reversed()) == size)
-  check(fill_within("{name}, in a random order", graph, random_order(graph.node_count())) == size)
+  expect_count("fill edges", own_fill(name, graph), size)
+  expect_count("fill edges", own_fill("{name}, renumbered", numbered_at_random(edges)), size)
+  expect_count("fill edges", fill_within("{name}, in order", graph, graph.nodes()), size)
+  expect_count("fill edges", fill_within("{name}, backward", graph, graph.nodes().reversed()), size)
+  shuffled = random_order(graph.node_count())
+  expect_count("fill edges", fill_within("{name}, in a random order", graph, shuffled), size)
 }
 
 // Two hubs have few neighbors left once those between them have gone, and are on a long ring.
 fn complete_spent_hubs(count: Size) {
   edges = spokes(count, count) + spokes(count + 1, count) + ring(count, count)
-  check(own_fill("hubs on a ring", graph_of(edges)) == count - 3)
+  expect_count("fill edges", own_fill("hubs on a ring", graph_of(edges)), count - 3)
 }
 
 fn expect_as_quick_as_recognizing(graph: Graph) {
-  for _ in 0..3 {
-    start = Clock.monotonic()
-    if recognize(copy graph) is :hole(_) { panic("it's chordal") }
-    recognized = Clock.monotonic()
-    check(own_fill("chordal band", graph) == 0)
-    Console.print("  recognizing it took {(recognized - start).ms()} ms")
-    if Clock.monotonic() - recognized < (recognized - start) * 2 { return }
-  }
+  fill = expect_quick(
+    "  against recognizing it",
+    () => own_fill("chordal band", graph),
+    _ => time_to_recognize(graph) * 2,
+  )
 
-  panic("a chordal graph took too long")
+  expect_count("fill edges", fill, 0)
 }
 
-// Returns the old fill that was lost, and the new fill, after checking where that is.
-fn add_edge(name: Str, before: Completion, a: Int, b: Int) -> (Edges, Edges) {
-  after = timed("{name}, with ({a}, {b})", () => before.with_edge(a, b) catch e { panic("{e}") })
-  lost = before.fill.filter(((x, y)) => not after.structure.graph.has_edge(x, y))
-  added = after.fill.filter(((x, y)) => not before.structure.graph.has_edge(x, y))
-  Console.print("  lost {lost.size.with_commas()} and added {added.size.with_commas()}")
-  if not added.all(((x, y)) => x == a or x == b or y == a or y == b) {
-    panic("some new fill is away from the edge")
-  }
-
+// Adds the edge, and returns how many old fill edges were lost and how many new ones came.
+fn fill_change(name: Str, before: Completion, a: Int, b: Int) -> (Size, Size) {
+  after = add_edge(name, before, a, b, limit)
+  lost = before.fill.count(((x, y)) => not after.structure.graph.has_edge(x, y))
+  added = after.fill.count(((x, y)) => not before.structure.graph.has_edge(x, y))
+  Console.print("  lost {lost.with_commas()} and added {added.with_commas()}")
   (lost, added)
 }
 
 fn close_a_path_beside_a_grid() {
   path = band(1000, 1).map(((a, b)) => (a + 40_000, b + 40_000))
   before = complete(graph_of(mesh(200, 2) + path))
-  (lost, added) = add_edge("grid and path", before, 40_000, 40_999)
-  check(lost.is_empty() and added.size == 997)
+  (lost, added) = fill_change("grid and path", before, 40_000, 40_999)
+  expect_count("lost fill edges", lost, 0)
+  expect_count("new fill edges", added, 997)
 }
 
 // Under a thousandth of the old fill may be lost.
 fn add_to_mesh(name: Str, before: Completion, edges: Edges) {
   for (a, b) in edges {
-    check(add_edge(name, before, a, b).0.size < before.fill.size / 1000)
+    (lost, _) = fill_change(name, before, a, b)
+    expect_at_most("lost fill edges", lost, before.fill.size / 1000 - 1)
   }
 }
 
@@ -110,8 +109,8 @@ fn add_edges() {
   for (name, hub) in [("ring", Edges()), ("wheel", spokes(length, length))] {
     graph = graph_of(ring(0, length) + hub)
     before = complete_in_order(graph, graph.nodes())
-    (lost, added) = add_edge(name, before, length / 4, length * 3 / 4)
-    check(lost.size == added.size + 1)
+    (lost, added) = fill_change(name, before, length / 4, length * 3 / 4)
+    expect_count("lost fill edges", lost, added + 1)
   }
 }
 

@@ -1,13 +1,13 @@
 // Draws meshes, orders and added edges, and fails if a call takes far longer than its fill would
 // explain. The yardstick is recognizing the completed graph, which is linear in its size.
 
-import chordal { Completion, Graph, complete_in_order, recognize }
+import chordal { Completion, Graph, complete_in_order }
 import random
 import ./shapes {
   Edges, breadth_first, by_degree, graph_of, renumbered, shuffled_nodes, spokes, strip,
   wrap_columns, wrap_rows,
 }
-import ./timing { timed }
+import ./timing { expect_quick, time_to_recognize }
 
 const max_slowdown = 40
 
@@ -52,14 +52,8 @@ fn draw_order(edit rng: random.Rng, graph: Graph, sweep: Sweep) -> List<Int> {
 }
 
 // The limit goes by how long this machine now takes, so a slow or a busy one gets longer.
-fn expect_quick(name: Str, work: fn() -> Completion) -> Completion {
-  start = Clock.monotonic()
-  completion = work()
-  done = Clock.monotonic()
-  if recognize(copy completion.structure.graph) is :hole(_) { panic("it isn't chordal") }
-  limit = (Clock.monotonic() - done) * max_slowdown + 200ms
-  Console.print("{name}: {(done - start).ms()} ms of {limit.ms()} ms")
-  if done - start < limit { completion } else { timed(name, work, limit) }
+fn expect_quick_for_its_fill(name: Str, work: fn() -> Completion) -> Completion {
+  expect_quick(name, work, done => time_to_recognize(done.structure.graph) * max_slowdown + 200ms)
 }
 
 fn try_a_mesh(edit rng: random.Rng, shape: Shape, sweep: Sweep) {
@@ -73,14 +67,14 @@ fn try_a_mesh(edit rng: random.Rng, shape: Shape, sweep: Sweep) {
 
   graph = graph_of(renumbered(edges, numbers))
   order = draw_order(edit rng, plain, sweep).map(node => numbers[node])
-  completion = expect_quick("{shape}, {sweep}", () => {
+  completion = expect_quick_for_its_fill("{shape}, {sweep}", () => {
     complete_in_order(graph, order) catch e { panic("{e}") }
   })
 
   // An edge from the first node to go spans the most cliques.
   (a, b) = draw_edge(edit rng, graph.node_count())
   for end in [a, order[0]].filter(end => end != b) {
-    _ = expect_quick("  with ({end}, {b})", () => {
+    _ = expect_quick_for_its_fill("  with ({end}, {b})", () => {
       completion.with_edge(end, b) catch e { panic("{e}") }
     })
   }

@@ -3,36 +3,36 @@
 
 import chordal { Graph, recognize }
 import random
+import ./checks { expect_count }
 import ./shapes { Edges, band, random_order, renumbered }
+import ./timing { timed }
 
 // Numbers the nodes at random, so that no shape is helped by the order that it was built in.
 fn build(name: Str, node_count: Size, edges: Edges) -> Graph {
   given = renumbered(edges, random_order(node_count))
   Console.print("{name}: {node_count.with_commas()} nodes, {edges.size.with_commas()} edges")
-  timed("build", () => Graph(node_count, given) catch e { panic("{e}") })
+  report("build", () => Graph(node_count, given) catch e { panic("{e}") })
 }
 
-fn timed<T>(name: Str, work: fn() -> T) -> T {
-  start = Clock.monotonic()
-  answer = work()
-  Console.print("  {name.pad_end(16)} {(Clock.monotonic() - start).ms()} ms")
+// Prints how long the work took, and sets no limit.
+fn report<T>(name: Str, work: fn() -> T) -> T {
+  (answer, spent) = timed(work)
+  Console.print("  {name.pad_end(16)} {spent.ms()} ms")
   answer
-}
-
-fn check(what: Str, found: Int, expected: Int) {
-  if found != expected { panic("expected {expected} {what}, but found {found}") }
 }
 
 data Known { colors: Int, cliques: Int, independent: Int, safe_edges: Int }
 
 fn solve(graph: Graph, known: Known) {
-  :chordal(structure) = timed("recognize", () => recognize(graph)) else panic("it's chordal")
-  check("colors", timed("coloring", () => structure.best_coloring()).color_count, known.colors)
-  check("cliques", timed("cliques", () => structure.maximal_cliques()).size, known.cliques)
-  independent = timed("independent set", () => structure.largest_independent_set())
-  check("independent nodes", independent.size, known.independent)
-  _ = timed("safe partners", () => structure.safe_partners(graph.node_count() - 1))
-  check("safe edges", timed("safe edges", () => structure.safe_edges()).size, known.safe_edges)
+  :chordal(structure) = report("recognize", () => recognize(graph)) else panic("it's chordal")
+  coloring = report("coloring", () => structure.best_coloring())
+  expect_count("colors", coloring.color_count, known.colors)
+  expect_count("cliques", report("cliques", () => structure.maximal_cliques()).size, known.cliques)
+  independent = report("independent set", () => structure.largest_independent_set())
+  expect_count("independent nodes", independent.size, known.independent)
+  _ = report("safe partners", () => structure.safe_partners(graph.node_count() - 1))
+  safe_edges = report("safe edges", () => structure.safe_edges())
+  expect_count("safe edges", safe_edges.size, known.safe_edges)
 }
 
 fn solve_band(name: Str, node_count: Size, width: Size) {
@@ -86,12 +86,16 @@ fn solve_halves(leaves: Size) {
 
 // Returns the size of the hole that the graph is refused for.
 fn refuse(graph: Graph) -> Size {
-  :hole(nodes) = timed("recognize", () => recognize(graph)) else panic("it has a hole")
+  :hole(nodes) = report("recognize", () => recognize(graph)) else panic("it has a hole")
   members = Set.of(nodes)
-  check("different nodes in the hole", members.size, nodes.size)
+  expect_count("different nodes in the hole", members.size, nodes.size)
   for at, node in nodes {
     if not graph.has_edge(node, nodes[(at + 1) % nodes.size]) { panic("the hole has a gap") }
-    check("neighbors on the hole", graph.neighbors(node).count(other => members.has(other)), 2)
+    expect_count(
+      "neighbors on the hole",
+      graph.neighbors(node).count(other => members.has(other)),
+      2,
+    )
   }
 
   nodes.size
@@ -99,14 +103,14 @@ fn refuse(graph: Graph) -> Size {
 
 fn refuse_ring(node_count: Size) {
   graph = build("ring", node_count, band(node_count, 1) + [(0, node_count - 1)])
-  check("nodes in the hole", refuse(graph), node_count)
+  expect_count("nodes in the hole", refuse(graph), node_count)
 }
 
 // One edge is missing from the middle of a band. That opens a square, and no other hole.
 fn refuse_torn_band(node_count: Size) {
   middle = node_count / 2
   edges = band(node_count, 2).filter(edge => edge != (middle, middle + 1))
-  check("nodes in the hole", refuse(build("torn band", node_count, edges)), 4)
+  expect_count("nodes in the hole", refuse(build("torn band", node_count, edges)), 4)
 }
 
 // One edge spans the middle tenth of a band, and there are very many ways back to close a hole.

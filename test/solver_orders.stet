@@ -1,11 +1,11 @@
 // Completes meshes in orders that solvers use, and fails if one takes too long or gets more fill
 // than its order adds.
 
-import chordal { Completion, Graph, complete_in_order }
+import chordal { Completion, Graph }
+import ./checks { add_edge, expect_at_most, in_order }
 import ./shapes {
   Edges, breadth_first, by_degree, graph_of, mesh, spokes, strip, wrap_columns, wrap_rows,
 }
-import ./timing { timed }
 
 fn torus(side: Size) -> Edges {
   mesh(side, 2) + wrap_rows(side, side) + wrap_columns(side, side)
@@ -14,12 +14,8 @@ fn torus(side: Size) -> Edges {
 // This goes from the first node to the middle of the last row but one.
 fn far_edge(side: Size) -> (Int, Int) { (0, side * side - side * 3 / 2) }
 
-fn in_order(name: Str, graph: Graph, order: [Int], limit: Duration) -> Completion {
-  timed(name, () => complete_in_order(graph, order) catch e { panic("{e}") }, limit)
-}
-
 fn expect_fill_within(completion: Completion, max_fill: Size) {
-  if completion.fill.size > max_fill { panic("that's more fill than the order adds") }
+  expect_at_most("fill edges", completion.fill.size, max_fill)
 }
 
 fn torus_with_an_edge(side: Size, limit: Duration) -> Completion {
@@ -46,14 +42,7 @@ fn add_an_edge_to_a_torus(side: Size, limit: Duration) -> Completion {
   graph = graph_of(torus(side))
   before = in_order("torus of {side}, row by row", graph, graph.nodes(), 30s)
   (a, b) = far_edge(side)
-  after = timed("  with ({a}, {b})", () => before.with_edge(a, b) catch e { panic("{e}") }, limit)
-  for (x, y) in after.fill {
-    if not (before.structure.graph.has_edge(x, y) or x == a or x == b or y == a or y == b) {
-      panic("some new fill is away from the edge")
-    }
-  }
-
-  after
+  add_edge("torus of {side}", before, a, b, limit)
 }
 
 // A chordal graph stays so without an edge just when that's in only one maximal clique.

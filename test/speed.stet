@@ -3,6 +3,7 @@
 import chordal { Graph, Structure, recognize }
 import random
 import ./shapes { renumbered, shuffled_nodes }
+import ./timing { expect_quick, timed }
 
 const sample_size = 200_000
 
@@ -10,23 +11,13 @@ const sample_size = 200_000
 fn time_to_sort(item_count: Size) -> Duration {
   var rng = random.new(1), items = List.filled_by(sample_size, item => (item, item))
   rng.shuffle(edit items)
-  start = Clock.monotonic()
-  items.sort()
-  (Clock.monotonic() - start) * item_count / sample_size
+  (_, spent) = timed(() => items.sort())
+  spent * item_count / sample_size
 }
 
-// The work returns the size of its answer. It gets three tries, in case the machine stalls.
-fn expect_quick(name: Str, graph_size: Size, work: fn() -> Size) {
-  for _ in 0..3 {
-    start = Clock.monotonic()
-    answer_size = work()
-    spent = Clock.monotonic() - start
-    limit = time_to_sort(graph_size + answer_size) * 20
-    Console.print("  {name.pad_end(16)} {spent.ms()} ms of {limit.ms()} ms")
-    if spent <= limit { return }
-  }
-
-  panic("the last call took too long")
+// The work returns the size of its answer.
+fn expect_linear(name: Str, graph_size: Size, work: fn() -> Size) {
+  _ = expect_quick("  {name}", work, answer_size => time_to_sort(graph_size + answer_size) * 20)
 }
 
 fn structure_of(node_count: Size, edges: [(Int, Int)]) -> Structure {
@@ -38,16 +29,16 @@ fn structure_of(node_count: Size, edges: [(Int, Int)]) -> Structure {
 fn expect_quick_answers(name: Str, node_count: Size, edges: [(Int, Int)]) {
   Console.print("{name}: {node_count.with_commas()} nodes, {edges.size.with_commas()} edges")
   size = node_count + edges.size
-  expect_quick("build, recognize", size, () => structure_of(node_count, edges).graph.node_count())
+  expect_linear("build, recognize", size, () => structure_of(node_count, edges).graph.node_count())
 
   structure = structure_of(node_count, edges)
-  expect_quick("cliques", size, () => structure.maximal_cliques().size)
-  expect_quick("coloring", size, () => structure.best_coloring().colors.size)
-  expect_quick("independent set", size, () => structure.largest_independent_set().size)
-  expect_quick("safe edges", size, () => structure.safe_edges().size)
+  expect_linear("cliques", size, () => structure.maximal_cliques().size)
+  expect_linear("coloring", size, () => structure.best_coloring().colors.size)
+  expect_linear("independent set", size, () => structure.largest_independent_set().size)
+  expect_linear("safe edges", size, () => structure.safe_edges().size)
 
   // This one makes several searches for each node.
-  expect_quick("safe partners", size + 20 * node_count, () => structure.safe_partners(0).size)
+  expect_linear("safe partners", size + 20 * node_count, () => structure.safe_partners(0).size)
 }
 
 // Variable 1 is live throughout. Variable 0 is live while there are temporaries that don't overlap,
