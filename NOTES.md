@@ -9,8 +9,8 @@
 5. No edge joins two nodes of my independent set, and no other such set is heavier.
 6. Adding an edge that's called safe keeps my graph chordal, and no such edge is kept from me.
 7. My graph is always either accepted or refused. Asking never panics or hangs.
-8. My completed graph is chordal, and is exactly my graph, with any edges that I've added since, plus
-   the fill that I'm shown. Nothing that I do with that fill can change this.
+8. My completed graph is chordal, and is exactly my graph, with any edges that I've added since,
+   plus the fill that I'm shown. Nothing that I do with that fill can change this.
 9. No fill edge is wasted: without any one of them, the graph isn't chordal.
 10. If I complete my graph in an order, that call never gives me an edge that my order wouldn't have
     added.
@@ -20,8 +20,8 @@
 ## Other rules
 - A hole isn't always the graph's shortest, and may start at any of its nodes.
 - A graph with no nodes is chordal. It has no maximal cliques, and needs no colors.
-- Cliques, independent sets, neighbors and safe partners list their nodes in rising order. Safe edges
-  are in rising order too, each once, with its lower node first.
+- Cliques, independent sets, neighbors and safe partners list their nodes in rising order. Safe
+  edges are in rising order too, each once, with its lower node first.
 - A node whose weight is zero or less is never in a heaviest independent set. The set's total weight
   is an `i128`, so it can't overflow.
 - An edge from a node to itself is never safe. `has_edge` is false for a number that isn't a node.
