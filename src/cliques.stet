@@ -35,7 +35,6 @@ pub fn Structure.maximal_cliques(self) -> List<List<Int>> {
   } by {
     owner = last_absorber(self, owner_of(self, nodes))
     prove owners.has(owner)
-    if owners.find(owner) is some(i) { prove is_subset(nodes, cliques[i]) }
   }
 
   cliques

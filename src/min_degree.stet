@@ -105,7 +105,6 @@ fn Run.choose(edit self, graph: Graph, allowed: OrderFill, due: Int, max_degree:
   claim terminates
 
   loop {
-    invariant @is_sound(graph, allowed) and @elimination.only_updates(old @elimination)
     decreases @queue.size()
 
     node = @queue.pop(edit @elimination, max_degree) else due

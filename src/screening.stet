@@ -76,7 +76,7 @@ pub fn Screen.is_clear(
     prove every other in own {
       if cover.cliques[id].has(other) { cover.shared(node, other) > 1 }
     } by {
-      cover.shares_twice(home, id, node, other)
+      cover.shares_twice(home, id, node, other)  // These are the two cliques.
     }
 
     seen.add_all(cover.cliques[id])

@@ -207,9 +207,7 @@ proof fn split_keeps_a_clique(
     // The clique that held them wasn't split.
     prove dropped.holds(nodes)
   } else if nodes.has(split.node) {
-    prove every other in nodes { split.node_half.has(other) } by {
-      prove after.links(split.node, other)
-    }
+    prove every other in nodes { split.node_half.has(other) }
   } else {
     prove is_subset(nodes, split.other_half)
     prove halfway.holds(nodes)
