@@ -8,7 +8,8 @@
 import ./graphs { Graph }
 import ./rising_lists { is_rising }
 
-// The nodes in some order. `ranks[node]` is where a node stands in `nodes`.
+// The nodes in any order, such as one that they're eliminated in.
+// `ranks[node]` is where a node stands in `nodes`.
 pub type Order { pub readonly nodes: List<Int>, pub readonly ranks: List<Int> }
   claim @ranks.size == @nodes.size
   claim every rank, node in @nodes { 0 <= node < @ranks.size and @ranks[node] == rank }

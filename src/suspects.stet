@@ -2,8 +2,8 @@
 
 import ./covers { Cover }
 
-// Those in the fewest cliques go first, so that a hub waits until the other
-// ends of its edges have been dealt with, and isn't checked again for each of them.
+// Those in the fewest cliques go first, so that a hub waits until the other ends of its edges have
+// been dealt with, and isn't checked again for each of them.
 pub type Suspects { by_cost: Heap<(Int, Int)>, pub readonly is_waiting: List<Bool> }
   claim every (_, node) in @by_cost.items() { 0 <= node < @is_waiting.size }
   claim every node, is_waiting in @is_waiting {
